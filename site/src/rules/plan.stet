@@ -1,0 +1,35 @@
+// Everything that the player has built.
+import ./grid { Cell, cell_count }
+import ./site { Change, Refusal, Site }
+import ./wetland
+
+pub const work_days = 40
+
+pub type Plan { sites: List<Site> }
+  claim @sites.size == cell_count
+  claim every one in @sites { one.is_sound() }
+  claim @sites.sum(one => one.cost()) <= work_days
+
+pub fn Plan.new() -> Plan {
+  var sites = List<Site>()
+  for cell in 0..cell_count { sites.push(Site { ground: wetland.ground_at(cell) }) }
+
+  Plan { sites }
+}
+
+pub fn Plan.at(self, cell: Cell) -> Site { @sites[cell] }
+
+pub fn Plan.days_left(self) -> Int {
+  claim result >= 0
+
+  work_days - @sites.sum(one => one.cost())
+}
+
+pub fn Plan.apply(edit self, cell: Cell, change: Change) fails Refusal {
+  claim if fails { identical(self, old self) }
+  claim every other: Cell { other == cell or @at(other) == (old self).at(other) }
+
+  changed = @sites[cell].after(change)
+  if changed.cost() - @sites[cell].cost() > @days_left() { fail Refusal.no_work_left }
+  @sites[cell] = changed
+}
