@@ -1,0 +1,24 @@
+// Plans that several files' tests use.
+import ./grid { Cell }
+import ./plan { Plan }
+import ./site { Change }
+
+// Builds whatever isn't refused, as a player who clicked at random would.
+pub fn scattered(changes: [(Cell, Change)]) -> Plan {
+  var plan = Plan()
+  for (cell, change) in changes {
+    plan.apply(cell, change) catch _ { continue }
+  }
+
+  plan
+}
+
+// Each change has its column and its row, and none may be refused.
+pub fn built(changes: [(Int, Int, Change)]) -> Plan {
+  var plan = Plan()
+  for (column, row, change) in changes {
+    plan.apply(grid.cell_at(column, row), change) catch _ { panic("a change was refused") }
+  }
+
+  plan
+}
