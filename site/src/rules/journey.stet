@@ -1,0 +1,69 @@
+// One eel's whole way through the wetland. Eels don't affect each other on the way, so each journey
+// is worked out by itself, and can then be replayed from any moment.
+import random { Rng }
+import ./eel { Fate, Girth, Move }
+import ./grid { Cell }
+import ./wetland { inlet }
+import ./world { World }
+
+// There's a move for each tick, beginning with the one in which the eel `entered`.
+pub type Journey {
+  pub readonly girth: Girth,
+  pub readonly entered: Int,
+  pub readonly moves: List<Move>,
+}
+  claim @moves.size >= 1
+  // Nothing more happens to an eel once it's caught, has escaped or is stranded.
+  claim every i in 0..@moves.size - 1 { @moves[i].fate == :swimming }
+
+pub spec fn Journey.is_lawful(self, world: World) -> Bool {
+  (every i in 0..@moves.size {
+    eel.is_lawful(world, @girth, @cell_before(i), @entered + i, @moves[i])
+  })
+    and @end() <= world.end()
+    and (@fate() != :swimming or @end() == world.end())
+}
+
+pub fn Journey.new(world: World, girth: Girth, entered: Int, edit rng: Rng) -> Journey {
+  require 0 <= entered < world.end()
+  claim result.girth == girth and result.entered == entered
+  claim result.is_lawful(world)
+
+  // The harm: no eel is ever taken where there's no basket, or by one that it could slip through.
+  claim if result.fate() == :caught {
+    world.plan.at(result.last_cell()).basket is some(gap) and gap < girth
+  }
+
+  var latest = eel.next_move(world, girth, inlet, entered, edit rng)
+  var moves: List<Move> = [latest]
+  while latest.fate == :swimming and entered + moves.size < world.end() {
+    invariant moves.last() == latest and entered + moves.size <= world.end()
+    invariant every i in 0..moves.size {
+      eel.is_lawful(world, girth, start_of(moves, i), entered + i, moves[i])
+    }
+
+    latest = eel.next_move(world, girth, latest.to, entered + moves.size, edit rng)
+    moves.push(latest)
+  }
+
+  Journey { girth, entered, moves }
+}
+
+fn start_of(moves: [Move], index: Int) -> Cell {
+  if index == 0 { inlet } else { moves[index - 1].to }
+}
+
+pub fn Journey.cell_before(self, move: Int) -> Cell { start_of(@moves, move) }
+
+// The first tick that's after the journey.
+pub fn Journey.end(self) -> Int { @entered + @moves.size }
+
+pub fn Journey.fate(self) -> Fate { @moves[@moves.size - 1].fate }
+
+pub fn Journey.last_cell(self) -> Cell { @moves[@moves.size - 1].to }
+
+// What has become of the eel when `tick` is about to begin. It's none until the eel has entered.
+pub fn Journey.fate_at(self, tick: Int) -> Fate? {
+  if tick <= @entered { return none }
+  if tick < @end() { :swimming } else { @fate() }
+}
