@@ -1,0 +1,75 @@
+// The count of what became of the eels in some period. Every figure on the page comes from here.
+import ./calendar { Period }
+import ./eel { Fate }
+import ./journey { Journey }
+
+// `carried_over` were already swimming when the period began, and `swimming` still are at its end.
+pub data Tally {
+  carried_over: Int,
+  entered: Int,
+  large_caught: Int,
+  small_caught: Int,
+  large_escaped: Int,
+  small_escaped: Int,
+  stranded: Int,
+  swimming: Int,
+}
+
+pub fn Tally.caught(self) -> Int { @large_caught + @small_caught }
+
+pub fn Tally.escaped(self) -> Int { @large_escaped + @small_escaped }
+
+// These eels neither made a good meal nor got the chance to breed.
+pub fn Tally.wasted(self) -> Int { @small_caught + @stranded }
+
+pub fn ends_in(journey: Journey, period: Period, fate: Fate) -> Bool {
+  journey.fate() == fate and period.start < journey.end() <= period.end
+}
+
+fn count_ended(journeys: [Journey], period: Period, fate: Fate, is_large: Bool) -> Int {
+  journeys.count(one => ends_in(one, period, fate) and eel.is_large(one.girth) == is_large)
+}
+
+pub fn Tally.new(journeys: [Journey], period: Period) -> Tally {
+  claim result.carried_over + result.entered
+    == result.caught() + result.escaped() + result.stranded + result.swimming
+
+  Tally {
+    carried_over: journeys.count(one => one.fate_at(period.start) == :swimming),
+    entered: journeys.count(one => period.start <= one.entered < period.end),
+    large_caught: count_ended(journeys, period, :caught, is_large: true),
+    small_caught: count_ended(journeys, period, :caught, is_large: false),
+    large_escaped: count_ended(journeys, period, :escaped, is_large: true),
+    small_escaped: count_ended(journeys, period, :escaped, is_large: false),
+    stranded: journeys.count(one => ends_in(one, period, :stranded)),
+    swimming: journeys.count(one => one.fate_at(period.end) == :swimming),
+  }
+}
+
+// A total could balance with one eel missed and another counted twice. This rules that out: from
+// the start to any tick, each heading has just the eels that have that fate, and each has only one.
+pub proof fn each_eel_is_counted_once(journeys: [Journey], so_far: Period) {
+  require so_far.start == 0
+
+  spec tally = Tally(journeys, so_far)
+  claim tally.carried_over == 0
+  claim tally.entered == journeys.count(one => one.fate_at(so_far.end) is not none)
+  claim tally.caught() == journeys.count(one => one.fate_at(so_far.end) == :caught)
+  claim tally.escaped() == journeys.count(one => one.fate_at(so_far.end) == :escaped)
+  claim tally.stranded == journeys.count(one => one.fate_at(so_far.end) == :stranded)
+  claim tally.swimming == journeys.count(one => one.fate_at(so_far.end) == :swimming)
+}
+
+// No eel is lost or counted again where one season or year meets the next.
+pub proof fn periods_add_up(journeys: [Journey], earlier: Period, later: Period, both: Period) {
+  require both.start == earlier.start and earlier.end == later.start and later.end == both.end
+
+  spec first = Tally(journeys, earlier)
+  spec second = Tally(journeys, later)
+  spec whole = Tally(journeys, both)
+  claim second.carried_over == first.swimming
+  claim whole.entered == first.entered + second.entered
+  claim whole.caught() == first.caught() + second.caught()
+  claim whole.escaped() == first.escaped() + second.escaped()
+  claim whole.stranded == first.stranded + second.stranded
+}
