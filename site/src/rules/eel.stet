@@ -12,7 +12,7 @@ pub type Girth = Int where 2 <= it <= 7
 pub const least_large_girth = 5
 
 // An eel that's feeding among reeds moves on in only one tick out of this many.
-const reed_delay = 3
+const reed_delay = 4
 
 pub type Fate = caught | escaped | stranded | swimming
 

@@ -1,0 +1,63 @@
+// The challenges, and how a year's tally is judged against them.
+import ./calendar { Weather }
+import ./migration { breeders_needed }
+import ./tally { Tally }
+
+pub table Challenge | title: Str         | least_catch: Int | most_wasted: Int {
+  basket            | "The first basket" | 15               | 10
+  current           | "Turn the current" | 25               | 10
+  drought           | "The big dry"      | 25               | 10
+  flood             | "The big wet"      | 25               | 10
+  marsh             | "High and dry"     | 25               | 2
+  generations       | "Built to last"    | 20               | 10
+}
+
+pub fn Challenge.years(self) -> List<Weather> {
+  match self {
+    :basket => [:gentle, :gentle]
+    :current => [:gentle, :gentle, :gentle]
+    :drought => [:gentle, :dry, :drought]
+    :flood => [:drought, :flood, :wet]
+    :marsh => [:wet, :wet, :wet]
+    :generations => [:wet, :drought, :flood, :dry, :stormy, :gentle]
+  }
+}
+
+pub fn Challenge.next(self) -> Challenge? { Challenge.all.get(Int(self) + 1) }
+
+pub type Goal = harvest | breeders | waste
+
+pub fn Goal.figure(self, tally: Tally) -> Int {
+  match self {
+    :harvest => tally.large_caught
+    :breeders => tally.large_escaped
+    :waste => tally.wasted()
+  }
+}
+
+pub fn Challenge.is_met(self, goal: Goal, year: Tally) -> Bool {
+  match goal {
+    :harvest => goal.figure(year) >= @least_catch
+    :breeders => goal.figure(year) >= breeders_needed
+    :waste => goal.figure(year) <= @most_wasted
+  }
+}
+
+pub data Miss { year: Int, goal: Goal }
+
+// A catch has to be steady, so a good year never makes up for a bad one.
+pub fn Challenge.first_miss(self, years: [Tally]) -> Miss? {
+  claim (result is none) == every year in years {
+    year.large_caught >= @least_catch
+      and year.large_escaped >= 30
+      and year.small_caught + year.stranded <= @most_wasted
+  }
+
+  for year, tally in years {
+    if Goal.all.first_where(goal => not @is_met(goal, tally)) is some(goal) {
+      return Miss { year, goal }
+    }
+  }
+
+  none
+}

@@ -1,0 +1,44 @@
+import ./calendar { Weather }
+import ./grid { cell_at }
+import ./migration
+import ./samples
+import ./site { Change }
+import ./wetland
+
+fn marks(
+  works: [(Int, Int, Change)],
+  weather: Weather,
+  period: Period = calendar.year(0),
+) -> Marks {
+  world = World(samples.built(works), [weather])
+  Marks(world, migration.journeys(world), period)
+}
+
+test "a season's catch is marked at its basket" {
+  autumn =
+    marks([(3, 5, :raise(2)), (3, 3, :set_basket(4))], :gentle, period: calendar.season(0, :autumn))
+  expect autumn.caught[cell_at(3, 3)] == 36 and autumn.caught.sum() == 36
+}
+
+test "when high water falls, eels are stranded in the marsh and nowhere else" {
+  found = marks([], :wet)
+  expect found.stranded.sum() > 0
+  for cell, count in found.stranded { expect count == 0 or wetland.ground_at(cell) == :marsh }
+}
+
+test "only a flood sweeps eels past, over a deep basket, a dam or the flats" {
+  works: List<(Int, Int, Change)> = [(3, 5, :raise(2)), (3, 3, :cut(0)), (3, 3, :set_basket(4))]
+  expect marks(works, :wet).swept.sum() == 0
+  swept = marks(works, :flood).swept
+  places = [cell_at(3, 3), cell_at(3, 5)]
+  expect places.all(cell => swept[cell] > 0)
+  for cell, count in swept {
+    expect count == 0 or places.has(cell) or wetland.ground_at(cell) == :flat
+  }
+}
+
+test "an eel that slipped through a working basket wasn't swept past it" {
+  world = World(samples.built([(3, 3, :set_basket(6))]), [:flood])
+  met = migration.journeys(world).filter(one => one.moves.any(move => move.to == cell_at(3, 3)))
+  expect met.size > 0 and met.all(one => swept_at(world, one) is none)
+}
