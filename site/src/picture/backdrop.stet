@@ -1,0 +1,35 @@
+// The part of the picture that stands still. It's painted once for each plan and water level, and
+// then copied into every frame.
+import browser
+import ../rules/plan { Plan }
+import ../rules/water { Water }
+import ../rules/wetland { Level }
+import ./brush { Pen }
+import ./geometry
+import ./landscape
+
+pub type Backdrop { pub readonly plan: Plan, pub readonly level: Level, image: HTMLCanvasElement }
+
+// Sizes a canvas for this screen, and gives a pen that draws on it in the picture's units.
+pub fn prepare(canvas: HTMLCanvasElement) -> Pen? {
+  scale = window.device_pixel_ratio.clamp(1.5, 2.0)
+  canvas.width = geometry.width * scale
+  canvas.height = geometry.height * scale
+  pen = try canvas.get_context("2d")
+  pen.scale(scale, scale)
+  pen
+}
+
+pub fn Backdrop.new(plan: Plan, level: Level) -> Backdrop {
+  image = document.create_element("canvas")
+  water = Water(plan, level)
+  if prepare(image) is some(pen) { landscape.paint(pen, plan, water, level) }
+
+  Backdrop { plan, level, image }
+}
+
+pub fn Backdrop.paint(self, pen: Pen, opacity: F64 = 1.0) {
+  pen.global_alpha = opacity
+  pen.draw_image(@image, 0, 0, geometry.width, geometry.height)
+  pen.global_alpha = 1
+}
