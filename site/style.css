@@ -4,6 +4,11 @@
 
 :root {
   --font-heading: "Iowan Old Style", "Palatino Linotype", Georgia, "Liberation Serif", serif;
+  --caught: #f2be5c;
+  --escaped: #7fd6c8;
+  --stranded: #ff8a70;
+  --swimming: #9fb4d0;
+  --swept: #cfaaff;
 }
 
 .game {
@@ -14,11 +19,17 @@
 
 h1 { font-size: 1.6rem; }
 
+main { display: grid; grid-template-columns: minmax(0, 1fr) 21rem; gap: 1rem; align-items: start; }
+
+aside { display: grid; gap: 0.75rem; padding: 1rem; border-radius: 0.75rem; background: var(--card); }
+
 .stage { display: grid; gap: 0.6rem; min-width: 0; }
 
 .map canvas {
   display: block;
   width: 100%;
   aspect-ratio: 1032 / 558;
+  cursor: crosshair;
+  touch-action: none;
   border-radius: 0.75rem;
 }

@@ -1,5 +1,5 @@
 // What a player does and sees, for the page tests to share.
-import test_tabs { BrowserTab, TestColor, css }
+import test_tabs { BrowserTab, TestColor, css, open_tab }
 
 // The map is 1032 units wide. Its cells are 48 apart, and its rows 42.
 fn pixel(tab: BrowserTab, column: Int, row: Int) -> (F64, F64) {
@@ -15,4 +15,32 @@ pub fn color(tab: BrowserTab, column: Int, row: Int) -> TestColor {
 pub fn looks_wet(tab: BrowserTab, column: Int, row: Int) -> Bool {
   seen = color(tab, column, row)
   seen.b > seen.r + 10
+}
+
+pub fn point(tab: BrowserTab, column: Int, row: Int) {
+  (x, y) = pixel(tab, column, row)
+  tab.point_at(css("canvas"), x, y)
+}
+
+pub fn touch(tab: BrowserTab, column: Int, row: Int) {
+  (x, y) = pixel(tab, column, row)
+  tab.finger_down(css("canvas"), x, y)
+}
+
+pub fn click_cell(tab: BrowserTab, column: Int, row: Int) { drag_along(tab, row, column, column) }
+
+pub fn drag_along(tab: BrowserTab, row: Int, from: Int, to: Int) {
+  point(tab, from, row)
+  tab.pointer_down()
+  point(tab, to, row)
+  tab.pointer_up()
+}
+
+pub fn days_left(tab: BrowserTab) -> Int? { tab.texts(css(".budget span"))[0].cut(' ').0.to_int() }
+
+// Frames are slow to draw without a GPU, so tests have few of them.
+pub fn open_game() -> BrowserTab {
+  tab = open_tab("/")
+  tab.set_frame_rate(4)
+  tab
 }

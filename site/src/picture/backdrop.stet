@@ -7,8 +7,15 @@ import ../rules/wetland { Level }
 import ./brush { Pen }
 import ./geometry
 import ./landscape
+import ./overlay { Ripple }
+import ./works
 
-pub type Backdrop { pub readonly plan: Plan, pub readonly level: Level, image: HTMLCanvasElement }
+pub type Backdrop {
+  pub readonly plan: Plan,
+  pub readonly level: Level,
+  pub readonly ripples: List<Ripple>,
+  image: HTMLCanvasElement,
+}
 
 // Sizes a canvas for this screen, and gives a pen that draws on it in the picture's units.
 pub fn prepare(canvas: HTMLCanvasElement) -> Pen? {
@@ -23,9 +30,12 @@ pub fn prepare(canvas: HTMLCanvasElement) -> Pen? {
 pub fn Backdrop.new(plan: Plan, level: Level) -> Backdrop {
   image = document.create_element("canvas")
   water = Water(plan, level)
-  if prepare(image) is some(pen) { landscape.paint(pen, plan, water, level) }
+  if prepare(image) is some(pen) {
+    landscape.paint(pen, plan, water, level)
+    works.paint(pen, plan)
+  }
 
-  Backdrop { plan, level, image }
+  Backdrop { plan, level, ripples: overlay.ripples(water), image }
 }
 
 pub fn Backdrop.paint(self, pen: Pen, opacity: F64 = 1.0) {

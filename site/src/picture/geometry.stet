@@ -33,6 +33,18 @@ pub fn cell_under(point: Point) -> Cell? {
   List.filled_by(grid.cell_count, i => Cell(i)).min_by(cell => (center(cell) - point).length())
 }
 
+// The cells that a line crosses, in order, so that a quick drag leaves no holes.
+pub fn cells_along(from: Point, to: Point) -> List<Cell> {
+  steps = ((to - from).length() / 4.0).to_int_clamped(1, 1000)
+  var cells = List<Cell>()
+  for step in 0..=steps {
+    cell = cell_under(between(from, to, part: F64(step) / F64(steps))) else continue
+    if cells.last() != cell { cells.push(cell) }
+  }
+
+  cells
+}
+
 // The way that water runs through a cell, as an angle.
 pub fn heading(water: Water, cell: Cell) -> F64 {
   var total = Point {}

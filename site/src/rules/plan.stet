@@ -33,3 +33,10 @@ pub fn Plan.apply(edit self, cell: Cell, change: Change) fails Refusal {
   if changed.cost() - @sites[cell].cost() > @days_left() { fail Refusal.no_work_left }
   @sites[cell] = changed
 }
+
+// The days that a change would take, or none if it would be refused.
+pub fn Plan.price(self, cell: Cell, change: Change) -> Int? {
+  var trial = copy self
+  trial.apply(cell, change) catch _ { return none }
+  @days_left() - trial.days_left()
+}

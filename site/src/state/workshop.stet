@@ -1,10 +1,73 @@
-// The plan that the player is working on.
+// The plan that the player is working on, and the strokes that change it.
+import extra/undo { History }
+import widgets/toasts
+import ../rules/grid { Cell }
 import ../rules/plan { Plan }
+import ../rules/site { Change, Refusal }
 import ../rules/wetland { Level }
+import ./toolbox
 
-pub var plan = Plan()
+// A click or a drag. It works on a draft, so that one that's interrupted leaves nothing behind.
+data Stroke { change: Change, draft: Plan, cells: List<Cell> = [], refusal: Refusal? = none }
+
+var built = Plan()
+var stroke: Stroke? = none
+pub var history = History<Plan>.new()
+
+pub live plan: Plan = @stroke?.draft else @built
 
 // The water level that the map shows while the player builds.
 pub var level = Level.low
 
 pub fn preview(chosen: Level) { @level = chosen }
+
+pub fn begin_stroke(cell: Cell) {
+  @stroke = Stroke { change: toolbox.change, draft: @built }
+  extend_stroke(cell)
+}
+
+// A stroke changes each cell once, and sets only one basket.
+pub fn extend_stroke(cell: Cell) {
+  if edit @stroke is some(stroke) {
+    if stroke.cells.has(cell) or (stroke.change is :set_basket(_) and stroke.cells.size > 0) {
+      return
+    }
+
+    stroke.cells.push(cell)
+    stroke.draft.apply(cell, stroke.change) catch refusal {
+      if stroke.refusal != :no_work_left { stroke.refusal = refusal }
+    }
+  }
+}
+
+pub fn finish_stroke() {
+  finished = @stroke.take() else return
+
+  // A drag from one river bank to another isn't scolded for touching the river.
+  if finished.refusal is some(refusal) and (finished.draft == @built or refusal == :no_work_left) {
+    toasts.show(refusal.reason)
+  }
+
+  adopt(finished.draft)
+}
+
+pub fn cancel_stroke() { @stroke = none }
+
+pub fn clear_all() { adopt(Plan()) }
+
+fn adopt(next: Plan) {
+  @history.change(edit @built, it => it = copy next)
+  settle()
+}
+
+pub fn undo() {
+  @history.undo(edit @built)
+  settle()
+}
+
+pub fn redo() {
+  @history.redo(edit @built)
+  settle()
+}
+
+fn settle() { cancel_stroke() }

@@ -1,0 +1,66 @@
+import test_tabs { css, wait }
+import ./player { click_cell, days_left, drag_along, looks_wet, open_game, point }
+
+with test_tabs
+
+test "one quick drag cuts a whole channel, which fills, and is one step to undo" {
+  tab = open_game()
+  tab.click("Channel")
+  tab.click("Deep")
+  drag_along(tab, 5, 4, 8)
+  wait(500ms)
+  expect days_left(tab) == 28 and looks_wet(tab, 6, 5) and tab.count(css(".toast")) == 0
+  tab.press("ctrl+z")
+  wait(500ms)
+  expect days_left(tab) == 40 and not looks_wet(tab, 6, 5) and tab.is_disabled("Undo")
+  tab.click("Redo")
+  expect days_left(tab) == 28
+}
+
+test "a drag that's interrupted builds nothing" {
+  tab = open_game()
+  tab.click("Channel")
+  point(tab, 5, 5)
+  tab.pointer_down()
+  expect days_left(tab) == 37
+  tab.press("escape")
+  point(tab, 7, 5)
+  tab.pointer_up()
+  player.touch(tab, 5, 5)
+  tab.cancel_touch()
+  expect days_left(tab) == 40 and tab.is_disabled("Undo")
+}
+
+test "a refusal says why" {
+  tab = open_game()
+  click_cell(tab, 3, 5)
+  expect days_left(tab) == 40 and tab.has_text(css(".toast"), "The river is too wide")
+  tab.click("Channel")
+  drag_along(tab, 4, 4, 20)
+  expect days_left(tab) == 0 and tab.has_text(css(".toast"), "There aren't enough work days")
+}
+
+test "a drag sets one basket, and Remove takes it out before its channel" {
+  tab = open_game()
+  tab.click("Channel")
+  drag_along(tab, 5, 5, 7)
+  tab.click("Basket")
+  drag_along(tab, 5, 6, 7)
+  expect days_left(tab) == 27
+  tab.click("Remove")
+  click_cell(tab, 6, 5)
+  expect days_left(tab) == 31
+  tab.click("Remove everything")
+  expect days_left(tab) == 40
+  tab.click("Undo")
+  expect days_left(tab) == 31
+}
+
+test "the sieve shows which eels the chosen gaps hold" {
+  tab = open_game()
+  tab.type("Gap width", "5")
+  expect tab.texts(css(".sieve li")) == [
+    "2 cm small free", "3 cm small free", "4 cm small free", "5 cm large free", "6 cm large held",
+    "7 cm large held",
+  ]
+}

@@ -1,0 +1,43 @@
+// Paints what lies over the landscape: ripples that show the current, and the player's cursor.
+import browser
+import math { pi }
+import ../rules/grid { Cell }
+import ../rules/water { Water }
+import ./brush { Pen }
+import ./geometry { center, noise, polar }
+
+// `strength` goes from 0 to 1.
+pub data Ripple { cell: Cell, angle: F64, strength: F64 }
+
+pub fn ripples(water: Water) -> List<Ripple> {
+  var found = List<Ripple>()
+  for cell in 0..grid.cell_count {
+    share = water.share(cell)
+    if share >= 0.01 {
+      found.push(Ripple { cell, angle: geometry.heading(water, cell), strength: share.sqrt() })
+    }
+  }
+
+  found
+}
+
+// A ripple drifts across its cell. It's larger, brighter and faster where more water runs.
+pub fn paint_ripple(pen: Pen, ripple: Ripple, seconds: F64) {
+  for lane in 0..2 {
+    travel = seconds * (0.2 + 0.7 * ripple.strength) + noise(ripple.cell, 0) + 0.5 * F64(lane)
+    age = travel - travel.floor()
+    tip = center(ripple.cell)
+      + geometry.scatter(ripple.cell, lane, 8.0)
+      + polar(ripple.angle, 36.0 * (age - 0.5))
+    size = 2.5 + 7.0 * ripple.strength
+    wings = [tip - polar(ripple.angle - 0.8, size), tip, tip - polar(ripple.angle + 0.8, size)]
+    opacity = (age * pi).sin() * (0.4 + 0.5 * ripple.strength)
+    brush.line(pen, wings, "rgb(255 255 255 / {opacity})", 1.0 + ripple.strength)
+  }
+}
+
+pub fn paint_cursor(pen: Pen, cell: Cell, is_allowed: Bool) {
+  corners = List.filled_by(7, i => center(cell) + polar((F64(i) + 0.5) * pi / 3.0, 27.0))
+  brush.line(pen, corners, "rgb(20 20 20 / 0.5)", 5.0)
+  brush.stroke(pen, if is_allowed { "white" } else { "rgb(255 255 255 / 0.35)" }, 2.5)
+}

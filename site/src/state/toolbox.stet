@@ -1,0 +1,26 @@
+// The tool in the player's hand, and how each tool is set.
+import ../rules/site { Bed, Change, Crest, Gap }
+
+pub table Tool | label: Str {
+  basket       | "Basket"
+  channel      | "Channel"
+  dam          | "Dam"
+  remove       | "Remove"
+}
+
+pub var tool = Tool.basket
+pub var gap: Gap = 3
+pub var bed: Bed = 1
+pub var crest: Crest = 2
+
+pub live change: Change = match @tool {
+  :basket => :set_basket(@gap)
+  :channel => :cut(@bed)
+  :dam => :raise(@crest)
+  :remove => :clear
+}
+
+pub fn pick(chosen: Tool) { @tool = chosen }
+pub fn set_gap(chosen: Gap) { @gap = chosen }
+pub fn set_bed(chosen: Bed) { @bed = chosen }
+pub fn set_crest(chosen: Crest) { @crest = chosen }
