@@ -25,11 +25,6 @@ aside { display: grid; gap: 0.75rem; padding: 1rem; border-radius: 0.75rem; back
 
 .stage { display: grid; gap: 0.6rem; min-width: 0; }
 
-.map canvas {
-  display: block;
-  width: 100%;
-  aspect-ratio: 1032 / 558;
-  cursor: crosshair;
-  touch-action: none;
-  border-radius: 0.75rem;
-}
+.map-bar { display: flex; flex-wrap: wrap; align-items: center; gap: 0.5rem 1rem; min-height: 2.4rem; }
+.playback { display: flex; gap: 0.35rem; }
+.playback button:first-child { min-width: 5.2rem; }

@@ -2,7 +2,10 @@ import widgets/shortcuts { Command }
 import widgets/toasts
 import widgets/tooltips
 import ./state/cursor
+import ./state/playback
 import ./state/workshop
+import ./views/controls { PlaybackControls }
+import ./views/ledger { Ledger }
 import ./views/gauge { Gauge }
 import ./views/map { WetlandMap }
 import ./views/tools { Tools }
@@ -18,6 +21,7 @@ const commands: List<Command<Shortcut>> = [
 var listener = shortcuts.Listener()
 
 fn press_key(event: KeyEvent) {
+  if not playback.is_building { return }
   shortcut = @listener.press(event, commands) else return
   match shortcut {
     :undo => workshop.undo()
@@ -32,9 +36,19 @@ view Page() {
     <main>
       <section class="stage" aria-label="The wetland">
         <WetlandMap/>
-        <Gauge/>
+        <div class="map-bar">
+          if playback.is_building { <Gauge/> } else { <PlaybackControls/> }
+        </div>
       </section>
-      <aside><Tools/></aside>
+      <aside>
+        if playback.run is some(run) {
+          <Ledger run={run}/>
+          <button on.click={playback.stop()}>"Change the plan"</button>
+        } else {
+          <Tools/>
+          <button class="primary" on.click={playback.start()}>"Let the years pass"</button>
+        }
+      </aside>
     </main>
     <toasts.ToastList/>
     <tooltips.Tooltips/>

@@ -44,3 +44,17 @@ pub fn open_game() -> BrowserTab {
   tab.set_frame_rate(4)
   tab
 }
+
+// Dams the river, so that every eel meets one basket in the creek.
+pub fn build_blockade(tab: BrowserTab, gap: Int) {
+  tab.click("Basket")
+  tab.type("Gap width", "{gap}")
+  click_cell(tab, 3, 3)
+  tab.click("Dam")
+  click_cell(tab, 3, 5)
+}
+
+pub fn run_to_end(tab: BrowserTab) {
+  tab.click("Let the years pass")
+  tab.click("Skip to the end")
+}

@@ -1,6 +1,7 @@
 // The cell that the player is pointing at, by mouse, finger or arrow keys.
 import ../picture/geometry { Point }
 import ../rules/grid { Cell, Hex }
+import ./playback
 import ./workshop
 
 data Drag { pointer: Int, last: Point }
@@ -18,7 +19,7 @@ fn point_of(event: PointerEvent) -> Point {
 pub fn press(event: PointerEvent) {
   if event.button != 0 { return }
   @cell = geometry.cell_under(point_of(event))
-  if @cell is some(cell) {
+  if playback.is_building and @cell is some(cell) {
     @drag = Drag { pointer: event.id, last: point_of(event) }
     workshop.begin_stroke(cell)
   }
@@ -73,6 +74,7 @@ fn step(right: Int, down: Int) {
 }
 
 fn use_tool() {
+  if not playback.is_building { return }
   workshop.begin_stroke(@cell else return)
   workshop.finish_stroke()
 }

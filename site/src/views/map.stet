@@ -1,53 +1,76 @@
 // The canvas, and the loop that keeps it painted.
 import browser
 import ../picture/backdrop { Backdrop }
+import ../picture/brush { Pen }
+import ../picture/eels
 import ../picture/overlay
+import ../rules/calendar
 import ../state/cursor
+import ../state/playback
 import ../state/toolbox
-import ../state/workshop
 
-const fade_ms = 500.0
+const fade_ms = 400.0
 
 fn animate(canvas: HTMLCanvasElement) {
   pen = backdrop.prepare(canvas) else return
-  var shown = Backdrop(workshop.plan, workshop.level)
+  var shown = Backdrop(playback.plan, playback.level)
   var fading = copy shown, fade_end = 0.0
   loop {
     now = await Window.next_frame()
-    if shown.level != workshop.level { (fading, fade_end) = (copy shown, now + fade_ms) }
-    if shown.level != workshop.level or shown.plan != workshop.plan {
-      shown = Backdrop(workshop.plan, workshop.level)
+    if shown.level != playback.level { (fading, fade_end) = (copy shown, now + fade_ms) }
+    if shown.level != playback.level or shown.plan != playback.plan {
+      shown = Backdrop(playback.plan, playback.level)
     }
 
     shown.paint(pen)
     if now < fade_end { fading.paint(pen, opacity: (fade_end - now) / fade_ms) }
-    seconds = if Window.matches_media("(prefers-reduced-motion: reduce)") {
-      0.0
-    } else {
-      now / 1000.0
-    }
+    paint_ripples(pen, shown, now)
+    paint_foreground(pen)
+  }
+}
 
-    for ripple in shown.ripples { overlay.paint_ripple(pen, ripple, seconds) }
+fn paint_ripples(pen: Pen, shown: Backdrop, now: F64) {
+  is_still = Window.matches_media("(prefers-reduced-motion: reduce)")
+  for ripple in shown.ripples {
+    overlay.paint_ripple(pen, ripple, if is_still { 0.0 } else { now / 1000.0 })
+  }
+}
 
-    if cursor.cell is some(cell) {
-      overlay.paint_cursor(pen, cell, workshop.plan.price(cell, toolbox.change) is not none)
-    }
+fn paint_foreground(pen: Pen) {
+  if playback.run is some(run) {
+    eels.paint(pen, run.journeys, playback.time)
+  } else if cursor.cell is some(cell) {
+    overlay.paint_cursor(pen, cell, playback.plan.price(cell, toolbox.change) is not none)
+  }
+}
+
+live caption = if playback.is_building {
+  "Your plan · {playback.level.label}"
+} else {
+  date = "{calendar.season_at(playback.shown_tick).label}, year {playback.shown_tick / calendar.year_ticks + 1}"
+  if playback.shows_all_years {
+    "All seasons up to {date.lower_ascii()}"
+  } else {
+    "{date} · {playback.level.label}"
   }
 }
 
 pub view WetlandMap() {
-  <div class="map">
-    <canvas
-      role="application"
-      tabindex="0"
-      aria-label="Wetland map. The arrow keys move, and Enter uses the tool."
-      on.pointerdown={cursor.press(event)}
-      on.pointermove={cursor.move(event)}
-      on.pointerup={cursor.release(event)}
-      on.pointercancel={cursor.cancel()}
-      on.pointerleave={cursor.leave(event)}
-      on.keydown={cursor.press_key(event)}
-      on.mount={await animate(element)}
-    ></canvas>
-  </div>
+  <figure class="map" class.building={playback.is_building}>
+    <figcaption>{@caption}</figcaption>
+    <div class="viewport">
+      <canvas
+        role="application"
+        tabindex="0"
+        aria-label="Wetland map. The arrow keys move, and Enter uses the tool."
+        on.pointerdown={cursor.press(event)}
+        on.pointermove={cursor.move(event)}
+        on.pointerup={cursor.release(event)}
+        on.pointercancel={cursor.cancel()}
+        on.pointerleave={cursor.leave(event)}
+        on.keydown={cursor.press_key(event)}
+        on.mount={await animate(element)}
+      ></canvas>
+    </div>
+  </figure>
 }

@@ -1,0 +1,85 @@
+// Plays the years. They're all worked out at the start, so the player can go to any season.
+import ../rules/calendar { Period, season_ticks }
+import ../rules/outcome { Outcome }
+import ./cursor
+import ./progress
+import ./workshop
+
+const ticks_per_second = 7.0
+const fast_forward = 4.0
+
+// This is none while the player builds.
+pub var run: Outcome? = none
+
+// In ticks, with a fraction so that eels glide.
+pub var time = 0.0
+pub var is_playing = false
+pub var is_fast = false
+
+// Whether the map and the count cover all the years so far, or just one season.
+pub var shows_all_years = false
+
+pub live is_building = @run is none
+live end = @run?.world.end() else 0
+pub live ticks_done = @time.floor().to_int_clamped(0, @end)
+
+// Between two seasons, the page still shows the one that has just ended.
+pub live shown_tick = max(@time.ceil().to_int_clamped(0, @end) - 1, 0)
+
+pub live period = Period {
+  start: if @shows_all_years { 0 } else { @shown_tick - @shown_tick % season_ticks },
+  end: @ticks_done,
+}
+
+pub live plan = @run?.world.plan else workshop.plan
+pub live level = @run?.world.level(@shown_tick) else workshop.level
+
+pub fn start() {
+  cursor.cancel()
+  @run = Outcome(workshop.plan, progress.current)
+  rewind()
+  @is_playing = true
+}
+
+fn rewind() {
+  @time = 0.0
+  @shows_all_years = false
+}
+
+pub fn stop() {
+  @run = none
+  @is_playing = false
+}
+
+pub fn toggle_pause() {
+  if @ticks_done == @end { rewind() }
+  @is_playing = not @is_playing
+}
+
+pub fn toggle_speed() { @is_fast = not @is_fast }
+
+pub fn show_all_years(is_on: Bool) { @shows_all_years = is_on }
+
+pub fn finish() {
+  go_to(F64(@end))
+  @is_playing = false
+  @shows_all_years = true
+}
+
+fn go_to(moment: F64) { @time = moment }
+
+task play {
+  run while @is_playing
+
+  var last_frame = await Window.next_frame()
+  while @ticks_done < @end {
+    now = await Window.next_frame()
+
+    // A hidden tab gets no frames, so a long gap counts as a short one.
+    ticks = min(now - last_frame, 250.0) / 1000.0 * ticks_per_second
+    last_frame = now
+    go_to(min(@time + ticks * (if @is_fast { fast_forward } else { 1.0 }), F64(@end)))
+  }
+
+  finish()
+}

@@ -1,0 +1,65 @@
+import test_tabs { BrowserTab, css, wait }
+import ./player { build_blockade, click_cell, days_left, open_game, run_to_end }
+
+with test_tabs
+
+fn ledger(tab: BrowserTab) -> List<Text> { tab.texts(css(".ledger h3, .ledger li")) }
+
+fn sum_of_numbers(texts: [Text]) -> Int {
+  texts.join(" ").split(' ').list().sum(word => word.to_int() else 0)
+}
+
+test "gaps of 6 cm take a sixth of two years' eels" {
+  tab = open_game()
+  build_blockade(tab, 6)
+  run_to_end(tab)
+  expect ledger(tab) == [
+    "300 eels entered",
+    "Caught (50 large) 50",
+    "Escaped to sea (100 large) 250",
+    "Stranded 0",
+    "Still swimming 0",
+  ]
+}
+
+test "the years play to their end, and the count balances all the way" {
+  set_time_limit(120s)
+  tab = open_game()
+  click_cell(tab, 3, 3)
+  tab.click("Let the years pass")
+  expect tab.texts(css("figcaption")) == ["Summer, year 1 · Low water"]
+  tab.click("Faster")
+  for _ in 0..15 {
+    wait(1s)
+    expect sum_of_numbers(tab.texts(css(".ledger h3")))
+      == sum_of_numbers(tab.texts(css(".ledger b")))
+  }
+
+  expect tab.texts(css("figcaption")) == ["All seasons up to spring, year 2"]
+  tab.click("Play")
+  expect tab.texts(css("figcaption")) == ["Summer, year 1 · Low water"]
+}
+
+test "Pause holds the count still" {
+  tab = open_game()
+  tab.click("Let the years pass")
+  wait(1s)
+  tab.click("Pause")
+  paused = ledger(tab)
+  wait(1s)
+  expect ledger(tab) == paused
+  tab.click("Play")
+  wait(1s)
+  expect ledger(tab) != paused
+}
+
+test "nothing can be built or undone while the years pass" {
+  tab = open_game()
+  click_cell(tab, 3, 3)
+  tab.click("Let the years pass")
+  click_cell(tab, 9, 3)
+  tab.press_in(css("canvas"), "enter")
+  tab.press("ctrl+z")
+  tab.click("Change the plan")
+  expect days_left(tab) == 36 and tab.is_disabled("Redo")
+}
