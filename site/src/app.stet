@@ -7,7 +7,9 @@ import ./state/workshop
 import ./views/controls { PlaybackControls }
 import ./views/ledger { Ledger }
 import ./views/gauge { Gauge }
+import ./views/legend { Legend }
 import ./views/map { WetlandMap }
+import ./views/timeline { Timeline }
 import ./views/tools { Tools }
 
 type Shortcut = undo | redo | cancel
@@ -38,7 +40,9 @@ view Page() {
         <WetlandMap/>
         <div class="map-bar">
           if playback.is_building { <Gauge/> } else { <PlaybackControls/> }
+          if playback.pins is some(marks) { <Legend marks={marks}/> }
         </div>
+        <Timeline/>
       </section>
       <aside>
         if playback.run is some(run) {

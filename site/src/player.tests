@@ -2,19 +2,30 @@
 import test_tabs { BrowserTab, TestColor, css, open_tab }
 
 // The map is 1032 units wide. Its cells are 48 apart, and its rows 42.
-fn pixel(tab: BrowserTab, column: Int, row: Int) -> (F64, F64) {
+fn pixel(tab: BrowserTab, column: Int, row: Int, lift: Int = 0) -> (F64, F64) {
   scale = tab.bounding_box(css("canvas")).width / 1032.0
-  (F64(24 + 48 * column + 24 * (row % 2)) * scale, F64(27 + 42 * row) * scale)
+  (F64(24 + 48 * column + 24 * (row % 2)) * scale, F64(27 + 42 * row - lift) * scale)
 }
 
-pub fn color(tab: BrowserTab, column: Int, row: Int) -> TestColor {
-  (x, y) = pixel(tab, column, row)
+fn color(tab: BrowserTab, column: Int, row: Int, lift: Int = 0) -> TestColor {
+  (x, y) = pixel(tab, column, row, lift: lift)
   tab.color_at(css("canvas"), x, y)
 }
 
 pub fn looks_wet(tab: BrowserTab, column: Int, row: Int) -> Bool {
   seen = color(tab, column, row)
   seen.b > seen.r + 10
+}
+
+// Goes by the color just above where the pin's number would be.
+pub fn pin_at(tab: BrowserTab, column: Int, row: Int, lift: Int = 0) -> Text {
+  seen = color(tab, column, row, lift: lift + 8)
+  match (seen.r, seen.g, seen.b) {
+    (242, 190, 92) => "caught"
+    (255, 138, 112) => "stranded"
+    (207, 170, 255) => "swept"
+    else => ""
+  }
 }
 
 pub fn point(tab: BrowserTab, column: Int, row: Int) {

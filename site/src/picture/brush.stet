@@ -83,3 +83,11 @@ pub fn stone(pen: Pen, at: Point, radius: F64, lightness: F64, seed: Int) {
   trace_line(pen, corners)
   fill(pen, "hsl(30 6% {lightness + 12.0 * noise(seed, 20)}%)")
 }
+
+pub fn write(pen: Pen, text: Str, at: Point, font: Str, color: Str) {
+  pen.font = font
+  pen.text_align = :center
+  pen.text_baseline = :middle
+  pen.fill_style = color
+  pen.fill_text(text, at.x, at.y + 1.0)
+}

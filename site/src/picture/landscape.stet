@@ -33,8 +33,8 @@ pub fn paint(pen: Pen, plan: Plan, water: Water, level: Level) {
   }
 
   paint_name(pen, "Lake", Point { x: 52.0, y: 142.0 })
-  paint_name(pen, "Creek", Point { x: 432.0, y: 158.0 })
-  paint_name(pen, "River", Point { x: 312.0, y: 453.0 })
+  paint_name(pen, "Creek", Point { x: 432.0, y: 153.0 })
+  paint_name(pen, "River", Point { x: 312.0, y: 447.0 })
   paint_name(pen, "Sea", Point { x: 996.0, y: 116.0 })
 }
 
@@ -133,8 +133,5 @@ fn paint_tree(pen: Pen, at: Point, seed: Int) {
 }
 
 fn paint_name(pen: Pen, name: Str, at: Point) {
-  pen.font = "italic 18px Georgia, serif"
-  pen.text_align = :center
-  pen.fill_style = "rgb(8 48 62 / 0.8)"
-  pen.fill_text(name, at.x, at.y)
+  brush.write(pen, name, at, "italic 18px Georgia, serif", "rgb(8 48 62 / 0.8)")
 }

@@ -42,3 +42,10 @@ test "an eel that slipped through a working basket wasn't swept past it" {
   met = migration.journeys(world).filter(one => one.moves.any(move => move.to == cell_at(3, 3)))
   expect met.size > 0 and met.all(one => swept_at(world, one) is none)
 }
+
+test "a sweep is shown in the season of its flood, even if the eel gets to sea later" {
+  swept = calendar.Season.all.map(
+    season => marks([], :stormy, period: calendar.season(0, season)).swept.sum()
+  )
+  expect swept.map(count => count > 0) == [false, true, false, false]
+}

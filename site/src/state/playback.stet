@@ -1,5 +1,6 @@
 // Plays the years. They're all worked out at the start, so the player can go to any season.
 import ../rules/calendar { Period, season_ticks }
+import ../rules/marks { Marks }
 import ../rules/outcome { Outcome }
 import ./cursor
 import ./progress
@@ -16,12 +17,15 @@ pub var time = 0.0
 pub var is_playing = false
 pub var is_fast = false
 
+// The furthest that the player has got. Results up to there stay on show when they look back.
+pub var ticks_seen = 0
+
 // Whether the map and the count cover all the years so far, or just one season.
 pub var shows_all_years = false
 
 pub live is_building = @run is none
 live end = @run?.world.end() else 0
-pub live ticks_done = @time.floor().to_int_clamped(0, @end)
+live ticks_done = @time.floor().to_int_clamped(0, @end)
 
 // Between two seasons, the page still shows the one that has just ended.
 pub live shown_tick = max(@time.ceil().to_int_clamped(0, @end) - 1, 0)
@@ -31,12 +35,14 @@ pub live period = Period {
   end: @ticks_done,
 }
 
+pub live pins: Marks? = @run.map(run => Marks(run.world, run.journeys, @period))
 pub live plan = @run?.world.plan else workshop.plan
 pub live level = @run?.world.level(@shown_tick) else workshop.level
 
 pub fn start() {
   cursor.cancel()
   @run = Outcome(workshop.plan, progress.current)
+  @ticks_seen = 0
   rewind()
   @is_playing = true
 }
@@ -66,7 +72,16 @@ pub fn finish() {
   @shows_all_years = true
 }
 
-fn go_to(moment: F64) { @time = moment }
+pub fn show_season(season: Period) {
+  go_to(F64(season.end))
+  @is_playing = false
+  @shows_all_years = false
+}
+
+fn go_to(moment: F64) {
+  @time = moment
+  @ticks_seen = max(@ticks_seen, @ticks_done)
+}
 
 task play {
   run while @is_playing

@@ -1,5 +1,5 @@
 .ledger { display: grid; gap: 0.5rem; font-variant-numeric: tabular-nums; }
-h3 { font: 600 0.95rem var(--font-sans); }
+h3 { margin: 0; font: 600 0.95rem var(--font-sans); }
 small { font-weight: 400; color: var(--muted-foreground); }
 
 .bar { display: flex; height: 0.7rem; overflow: hidden; border-radius: 1rem; background: var(--muted); }

@@ -4,6 +4,7 @@ import ../picture/backdrop { Backdrop }
 import ../picture/brush { Pen }
 import ../picture/eels
 import ../picture/overlay
+import ../picture/pins
 import ../rules/calendar
 import ../state/cursor
 import ../state/playback
@@ -39,6 +40,7 @@ fn paint_ripples(pen: Pen, shown: Backdrop, now: F64) {
 fn paint_foreground(pen: Pen) {
   if playback.run is some(run) {
     eels.paint(pen, run.journeys, playback.time)
+    if playback.pins is some(marks) { pins.paint(pen, marks) }
   } else if cursor.cell is some(cell) {
     overlay.paint_cursor(pen, cell, playback.plan.price(cell, toolbox.change) is not none)
   }

@@ -1,0 +1,15 @@
+import ../rules/marks { Marks }
+
+// What the pins on the map mean, and what each kind adds up to.
+pub view Legend(marks: Marks) {
+  <ul class="legend" aria-label="On the map">
+    <li><i class="caught"></i>"{marks.caught.sum()} caught"</li>
+    <li><i class="stranded"></i>"{marks.stranded.sum()} stranded"</li>
+    <li
+      tabindex="0"
+      data-tip="A flood took these over a basket, a dam or the flats. They count as escaped."
+    >
+      <i class="swept"></i>"{marks.swept.sum()} swept past by floods"
+    </li>
+  </ul>
+}
