@@ -19,9 +19,21 @@
 
 h1 { font-size: 1.6rem; }
 
-main { display: grid; grid-template-columns: minmax(0, 1fr) 21rem; gap: 1rem; align-items: start; }
+.board {
+  display: grid;
+  grid-template-columns: minmax(0, 1fr) 21rem;
+  grid-template-rows: auto 1fr;
+  gap: 0.5rem 1rem;
+  align-items: start;
+  margin: 0;
+  padding: 0.75rem 0 0;
+}
 
-aside { display: grid; gap: 0.75rem; padding: 1rem; border-radius: 0.75rem; background: var(--card); }
+.report { grid-column: 1 / -1; display: grid; gap: 0.5rem; min-width: 0; }
+.report h2 { margin: 0.5rem 0 0; }
+.report p { font-size: 0.85rem; }
+
+aside { grid-row: span 2; display: grid; gap: 0.75rem; padding: 1rem; border-radius: 0.75rem; background: var(--card); }
 
 .stage { display: grid; gap: 0.6rem; min-width: 0; }
 

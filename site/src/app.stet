@@ -1,14 +1,17 @@
 import widgets/shortcuts { Command }
+import widgets/tabs
 import widgets/toasts
 import widgets/tooltips
 import ./state/cursor
 import ./state/playback
 import ./state/workshop
+import ./views/brief { Brief, ChallengeTabs, Verdict }
 import ./views/controls { PlaybackControls }
 import ./views/ledger { Ledger }
 import ./views/gauge { Gauge }
 import ./views/legend { Legend }
 import ./views/map { WetlandMap }
+import ./views/report { Report }
 import ./views/timeline { Timeline }
 import ./views/tools { Tools }
 
@@ -36,25 +39,43 @@ view Page() {
   <div class="game dark" on.keydown={press_key(event)}>
     <header><h1>"Stone Channels for Eels"</h1></header>
     <main>
-      <section class="stage" aria-label="The wetland">
-        <WetlandMap/>
-        <div class="map-bar">
-          if playback.is_building { <Gauge/> } else { <PlaybackControls/> }
-          if playback.pins is some(marks) { <Legend marks={marks}/> }
-        </div>
+      <ChallengeTabs/>
+      <tabs.Panel id="challenges" class="board">
+        <Stage/>
+        <Sidebar/>
         <Timeline/>
-      </section>
-      <aside>
-        if playback.run is some(run) {
-          <Ledger run={run}/>
-          <button on.click={playback.stop()}>"Change the plan"</button>
-        } else {
-          <Tools/>
-          <button class="primary" on.click={playback.start()}>"Let the years pass"</button>
-        }
-      </aside>
+        if playback.years_seen.size > 0 { <Report/> }
+      </tabs.Panel>
     </main>
     <toasts.ToastList/>
     <tooltips.Tooltips/>
   </div>
+}
+
+view Stage() {
+  <section class="stage" aria-label="The wetland">
+    <WetlandMap/>
+    <div class="map-bar">
+      if playback.pins is some(marks) {
+        <PlaybackControls/>
+        <Legend marks={marks}/>
+      } else {
+        <Gauge/>
+      }
+    </div>
+  </section>
+}
+
+view Sidebar() {
+  <aside>
+    <Brief/>
+    if playback.run is some(run) {
+      <Ledger run={run}/>
+      if playback.has_seen_all { <Verdict run={run}/> }
+      <button on.click={playback.stop()}>"Change the plan"</button>
+    } else {
+      <Tools/>
+      <button class="primary" on.click={playback.start()}>"Let the years pass"</button>
+    }
+  </aside>
 }

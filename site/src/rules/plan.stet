@@ -40,3 +40,7 @@ pub fn Plan.price(self, cell: Cell, change: Change) -> Int? {
   trial.apply(cell, change) catch _ { return none }
   @days_left() - trial.days_left()
 }
+
+pub fn Plan.baskets(self) -> List<Cell> {
+  List.filled_by(cell_count, i => Cell(i)).filter(cell => @at(cell).basket is not none)
+}

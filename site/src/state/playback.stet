@@ -1,7 +1,9 @@
 // Plays the years. They're all worked out at the start, so the player can go to any season.
-import ../rules/calendar { Period, season_ticks }
+import ../rules/calendar { Period, season_ticks, year_ticks }
+import ../rules/challenge { Challenge }
 import ../rules/marks { Marks }
 import ../rules/outcome { Outcome }
+import ../rules/tally { Tally }
 import ./cursor
 import ./progress
 import ./workshop
@@ -26,6 +28,13 @@ pub var shows_all_years = false
 pub live is_building = @run is none
 live end = @run?.world.end() else 0
 live ticks_done = @time.floor().to_int_clamped(0, @end)
+pub live has_seen_all = @run is not none and @ticks_seen == @end
+
+pub live years_seen: List<Tally> = if @run is some(run) {
+  run.years[..@ticks_seen / year_ticks]
+} else {
+  []
+}
 
 // Between two seasons, the page still shows the one that has just ended.
 pub live shown_tick = max(@time.ceil().to_int_clamped(0, @end) - 1, 0)
@@ -57,6 +66,11 @@ pub fn stop() {
   @is_playing = false
 }
 
+pub fn take_on(challenge: Challenge) {
+  stop()
+  progress.choose(challenge)
+}
+
 pub fn toggle_pause() {
   if @ticks_done == @end { rewind() }
   @is_playing = not @is_playing
@@ -81,6 +95,7 @@ pub fn show_season(season: Period) {
 fn go_to(moment: F64) {
   @time = moment
   @ticks_seen = max(@ticks_seen, @ticks_done)
+  if @has_seen_all and @run is some(run) and run.miss is none { progress.record_win() }
 }
 
 task play {

@@ -6,7 +6,7 @@ h3 span { font-weight: 400; color: var(--muted-foreground); }
 
 .seasons { display: grid; grid-template-columns: repeat(4, 1fr); gap: 1px; overflow: hidden; border-radius: 0.5rem; }
 
-button { position: relative; height: 5.5rem; padding: 0; border-radius: 0; background: var(--muted); outline-offset: -3px; }
+button { position: relative; height: 4.75rem; padding: 0; border-radius: 0; background: var(--muted); outline-offset: -3px; }
 button:hover { filter: brightness(1.2); }
 button > * { position: absolute; inset: auto 0 0; text-align: center; }
 button span { font-size: 0.7rem; line-height: 1rem; color: #fff; }

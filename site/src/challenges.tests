@@ -1,0 +1,40 @@
+import test_tabs { css, wait }
+import ./player { build_blockade, days_left, open_game, run_to_end }
+
+with test_tabs
+
+test "a win is ticked off, and the works carry on to the next challenge" {
+  tab = open_game()
+  build_blockade(tab, 6)
+  tab.click("Let the years pass")
+  expect tab.count(css(".verdict, .won, .met, table")) == 0
+  tab.click("Skip to the end")
+  expect tab.texts(css(".verdict p")) == ["You caught 50 large eels, and 100 went free to breed."]
+  expect tab.count(css(".met")) == 3 and tab.count(css("[aria-selected=true] .won")) == 1
+  tab.click("Next challenge")
+  expect tab.texts(css(".brief h2")) == ["Turn the current"] and days_left(tab) == 34
+  expect tab.count(css(".won")) == 1 and tab.count(css(".timeline b")) == 0
+}
+
+test "taking every large eel loses, and halves the next year's eels" {
+  tab = open_game()
+  build_blockade(tab, 3)
+  run_to_end(tab)
+  expect tab.texts(css(".verdict h3")) == ["Year 1 let 0 large eels go free to breed."]
+  expect tab.texts(css(".brief .sr-only")) == ["Met:", "Missed:", "Missed:"]
+  expect tab.texts(css("tbody tr")) == ["1 150 75 25 0 50 0 0", "2 75 38 12 0 25 0 0"]
+  expect tab.count(css(".won")) == 0
+}
+
+test "choosing another challenge stops the years, and shows its own weather" {
+  tab = open_game()
+  tab.click("6. Built to last")
+  tab.click("Let the years pass")
+  tab.click("Winter, year 5")
+  tab.click("Play")
+  tab.click("4. The big wet")
+  wait(500ms)
+  expect tab.texts(css(".timeline h3")) == ["Year 1 Drought", "Year 2 Flood", "Year 3 Wet"]
+  tab.click("Autumn, year 2")
+  expect tab.texts(css("figcaption")) == ["Your plan · Flood"]
+}

@@ -1,0 +1,48 @@
+// Explains why a year missed a goal, and what might help.
+import ./calendar
+import ./challenge { Miss }
+import ./outcome { Outcome }
+import ./tally { Tally }
+
+pub table Advice | text: Str {
+  set_basket     | "There's no basket yet. Set one in the creek, or in a channel of your own."
+  reach_water    | "No current reached a basket in autumn, when most eels run. A channel needs water at both ends."
+  dig_deep       | "In a drought only the river and deep channels run. Cut a deep channel across a bend, and set a basket in it."
+  fish_shallows  | "The flood went over your deep baskets. One in the creek or a shallow channel keeps working."
+  draw_current   | "Eels follow the current. Send more of it to a basket with a dam or a short cut, or try other gaps."
+  let_go         | "Widen a basket's gaps, or leave a strong current with no basket in it."
+  open_way       | "Many eels were still waiting for a current. Leave the water a way to the sea."
+  widen_gaps     | "Your baskets held small eels. Gaps of 4 cm let them all through."
+  mend_shallows  | "Falling water stranded eels. Look where on the map, and then dam that place off or cut a channel through it."
+}
+
+pub fn for_miss(run: Outcome, miss: Miss) -> Advice {
+  year = run.years[miss.year]
+  match miss.goal {
+    :harvest => for_poor_catch(run, miss.year)
+    :breeders => for_few_breeders(year)
+    :waste => if year.small_caught >= year.stranded { :widen_gaps } else { :mend_shallows }
+  }
+}
+
+fn for_few_breeders(year: Tally) -> Advice {
+  if year.caught() >= max(year.swimming, year.stranded) { return :let_go }
+  if year.swimming > year.stranded { :open_way } else { :mend_shallows }
+}
+
+fn for_poor_catch(run: Outcome, year: Int) -> Advice {
+  autumn = calendar.season(year, :autumn).start
+  level = run.world.level(autumn)
+  baskets = run.world.plan.baskets()
+  if baskets.is_empty() { return :set_basket }
+  in_current = baskets.filter(cell => run.world.water(autumn).share(cell) >= 0.005)
+  if in_current.is_empty() {
+    return if level == :drought { :dig_deep } else { :reach_water }
+  }
+
+  if in_current.all(cell => run.world.plan.at(cell).has_drowned_basket(level)) {
+    :fish_shallows
+  } else {
+    :draw_current
+  }
+}
