@@ -1,4 +1,5 @@
 // The challenges, and how a year's tally is judged against them.
+import json { Json }
 import ./calendar { Weather }
 import ./migration { breeders_needed }
 import ./tally { Tally }
@@ -11,6 +12,8 @@ pub table Challenge | title: Str         | least_catch: Int | most_wasted: Int {
   marsh             | "High and dry"     | 25               | 2
   generations       | "Built to last"    | 20               | 10
 }
+
+pub Challenge is Json
 
 pub fn Challenge.years(self) -> List<Weather> {
   match self {

@@ -1,4 +1,5 @@
 // One cell of the wetland, and what may be built on it.
+import json { Json }
 import ./wetland { Ground, Height, Level }
 
 pub const basket_cost = 4
@@ -17,6 +18,7 @@ pub type Gap = Int where 1 <= it <= 6
 
 pub type Stonework = untouched | channel(Bed) | dam(Crest)
 pub type Change = cut(Bed) | raise(Crest) | set_basket(Gap) | clear
+pub Change is Json
 
 pub table Refusal | reason: Str {
   open_water      | "Nothing can be built in the lake or the sea."

@@ -94,7 +94,8 @@ pub fn show_season(season: Period) {
 
 fn go_to(moment: F64) {
   @time = moment
-  @ticks_seen = max(@ticks_seen, @ticks_done)
+  if @ticks_done <= @ticks_seen { return }
+  @ticks_seen = @ticks_done
   if @has_seen_all and @run is some(run) and run.miss is none { progress.record_win() }
 }
 

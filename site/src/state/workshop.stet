@@ -1,6 +1,8 @@
 // The plan that the player is working on, and the strokes that change it.
+import storage
 import extra/undo { History }
 import widgets/toasts
+import ../rules/blueprint { Blueprint }
 import ../rules/grid { Cell }
 import ../rules/plan { Plan }
 import ../rules/site { Change, Refusal }
@@ -10,7 +12,9 @@ import ./toolbox
 // A click or a drag. It works on a draft, so that one that's interrupted leaves nothing behind.
 data Stroke { change: Change, draft: Plan, cells: List<Cell> = [], refusal: Refusal? = none }
 
-var built = Plan()
+live saved = storage.slot("plan", Blueprint {}, on.outside_change: follow_other_tab())
+
+var built: Plan = @saved.value.build()
 var stroke: Stroke? = none
 pub var history = History<Plan>.new()
 
@@ -70,4 +74,13 @@ pub fn redo() {
   settle()
 }
 
-fn settle() { cancel_stroke() }
+fn settle() {
+  cancel_stroke()
+  @saved.set(blueprint.draw_up(@built))
+}
+
+fn follow_other_tab() {
+  cancel_stroke()
+  @built = @saved.value.build()
+  @history.clear()
+}
