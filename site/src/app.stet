@@ -60,6 +60,7 @@ view Stage() {
         <PlaybackControls/>
         <Legend marks={marks}/>
       } else {
+        <span class="muted">"See your plan in"</span>
         <Gauge/>
       }
     </div>

@@ -1,5 +1,5 @@
 import test_tabs { css, wait }
-import ./player { click_cell, days_left, drag_along, looks_wet, open_game, point }
+import ./player { click_cell, days_left, drag_along, inspected, looks_wet, open_game, point }
 
 with test_tabs
 
@@ -63,4 +63,30 @@ test "the sieve shows which eels the chosen gaps hold" {
     "2 cm small free", "3 cm small free", "4 cm small free", "5 cm large free", "6 cm large held",
     "7 cm large held",
   ]
+}
+
+test "the keys can explore the map and build on it" {
+  tab = open_game()
+  tab.click("Dam")
+  for key in ["right", "down", "down", "right"] { tab.press_in(css("canvas"), key) }
+
+  tab.click("Drought")
+  expect inspected(tab) == "River. Carries 100% of the current. Building takes 2 days."
+  tab.press_in(css("canvas"), "enter")
+  expect inspected(tab) == "Low dam. Dry."
+  tab.press("right")
+  expect inspected(tab) == "River. Still water. Building takes 2 days."
+  tab.click("Low water")
+  tab.click("Basket")
+  for key in ["left", "up", "up", "space"] { tab.press_in(css("canvas"), key) }
+
+  expect inspected(tab) == "Shallow creek with a 3 cm basket. Carries 100% of the current."
+}
+
+test "clicking a basket again changes its gaps, and costs nothing" {
+  tab = open_game()
+  click_cell(tab, 3, 3)
+  tab.type("Gap width", "5")
+  click_cell(tab, 3, 3)
+  expect inspected(tab).starts_with("Shallow creek with a 5 cm basket.") and days_left(tab) == 36
 }

@@ -36,5 +36,5 @@ test "choosing another challenge stops the years, and shows its own weather" {
   wait(500ms)
   expect tab.texts(css(".timeline h3")) == ["Year 1 Drought", "Year 2 Flood", "Year 3 Wet"]
   tab.click("Autumn, year 2")
-  expect tab.texts(css("figcaption")) == ["Your plan · Flood"]
+  expect tab.texts(css(".caption")) == ["Your plan · Flood"]
 }

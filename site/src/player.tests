@@ -69,3 +69,5 @@ pub fn run_to_end(tab: BrowserTab) {
   tab.click("Let the years pass")
   tab.click("Skip to the end")
 }
+
+pub fn inspected(tab: BrowserTab) -> Text { tab.texts(css(".inspector"))[0] }

@@ -27,7 +27,7 @@ test "the years play to their end, and the count balances all the way" {
   tab = open_game()
   click_cell(tab, 3, 3)
   tab.click("Let the years pass")
-  expect tab.texts(css("figcaption")) == ["Summer, year 1 · Low water"]
+  expect tab.texts(css(".caption")) == ["Summer, year 1 · Low water"]
   tab.click("Faster")
   for _ in 0..15 {
     wait(1s)
@@ -35,9 +35,9 @@ test "the years play to their end, and the count balances all the way" {
       == sum_of_numbers(tab.texts(css(".ledger b")))
   }
 
-  expect tab.texts(css("figcaption")) == ["All seasons up to spring, year 2"]
+  expect tab.texts(css(".caption")) == ["All seasons up to spring, year 2"]
   tab.click("Play")
-  expect tab.texts(css("figcaption")) == ["Summer, year 1 · Low water"]
+  expect tab.texts(css(".caption")) == ["Summer, year 1 · Low water"]
 }
 
 test "Pause holds the count still" {

@@ -4,7 +4,9 @@ import math { pi }
 import ../rules/grid { Cell }
 import ../rules/water { Water }
 import ./brush { Pen }
-import ./geometry { center, noise, polar }
+import ./geometry { Point, center, noise, polar }
+
+const tag_font = "13px system-ui, sans-serif"
 
 // `strength` goes from 0 to 1.
 pub data Ripple { cell: Cell, angle: F64, strength: F64 }
@@ -40,4 +42,17 @@ pub fn paint_cursor(pen: Pen, cell: Cell, is_allowed: Bool) {
   corners = List.filled_by(7, i => center(cell) + polar((F64(i) + 0.5) * pi / 3.0, 27.0))
   brush.line(pen, corners, "rgb(20 20 20 / 0.5)", 5.0)
   brush.stroke(pen, if is_allowed { "white" } else { "rgb(255 255 255 / 0.35)" }, 2.5)
+}
+
+// A label under a basket, which says how it would do in this water.
+pub fn paint_basket_tag(pen: Pen, cell: Cell, text: Str) {
+  at = Point {
+    x: center(cell).x.clamp(80.0, geometry.width - 80.0),
+    y: center(cell).y + (if grid.hex_of(cell).row < grid.rows - 1 { 32.0 } else { -32.0 }),
+  }
+
+  pen.font = tag_font
+  reach = Point { x: pen.measure_text(text).width / 2.0 }
+  brush.line(pen, [at - reach, at + reach], "rgb(22 20 18 / 0.82)", 21.0)
+  brush.write(pen, text, at, tag_font, "#ffe2a8")
 }

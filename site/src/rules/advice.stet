@@ -35,7 +35,7 @@ fn for_poor_catch(run: Outcome, year: Int) -> Advice {
   level = run.world.level(autumn)
   baskets = run.world.plan.baskets()
   if baskets.is_empty() { return :set_basket }
-  in_current = baskets.filter(cell => run.world.water(autumn).share(cell) >= 0.005)
+  in_current = baskets.filter(cell => run.world.water(autumn).percent(cell) > 0)
   if in_current.is_empty() {
     return if level == :drought { :dig_deep } else { :reach_water }
   }

@@ -47,6 +47,10 @@ pub fn Water.share(self, cell: Cell) -> F64 {
   if @reaches_sea() { F64(@outflow(cell)) / F64(@outflow(wetland.inlet)) } else { 0.0 }
 }
 
+pub fn Water.percent(self, cell: Cell) -> Int {
+  (@share(cell) * 100.0).round().to_int_clamped(0, 100)
+}
+
 // Spreads water from the lake and the sea over all the lower ground that it can reach.
 fn fill(plan: Plan, level: Level) -> List<Height> {
   claim result.size == cell_count

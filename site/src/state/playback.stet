@@ -4,6 +4,7 @@ import ../rules/challenge { Challenge }
 import ../rules/marks { Marks }
 import ../rules/outcome { Outcome }
 import ../rules/tally { Tally }
+import ../rules/water { Water }
 import ./cursor
 import ./progress
 import ./workshop
@@ -47,6 +48,7 @@ pub live period = Period {
 pub live pins: Marks? = @run.map(run => Marks(run.world, run.journeys, @period))
 pub live plan = @run?.world.plan else workshop.plan
 pub live level = @run?.world.level(@shown_tick) else workshop.level
+pub live waters = Water(@plan, @level)
 
 pub fn start() {
   cursor.cancel()

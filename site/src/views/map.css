@@ -5,12 +5,19 @@ canvas { display: block; width: 100%; aspect-ratio: 1032 / 558; border-radius: 0
 
 figcaption {
   position: absolute;
-  left: 0.6rem;
-  bottom: 0.6rem;
-  padding: 0.25rem 0.8rem;
-  border-radius: 1rem;
-  font: 1.05rem var(--font-heading);
+  inset: auto 0.5rem 0.4rem;
+  display: flex;
+  justify-content: space-between;
+  align-items: end;
+  gap: 0.5rem;
   color: #fff6e2;
-  background: #161412cc;
   pointer-events: none;
 }
+
+.caption, figcaption :global(.inspector:not(:empty)) {
+  padding: 0.2rem 0.75rem;
+  border-radius: 1rem;
+  background: #161412d0;
+}
+.caption { flex: none; font: 1rem var(--font-heading); }
+figcaption :global(.inspector) { margin: 0; font-size: 0.82rem; }

@@ -6,9 +6,11 @@ import ../picture/eels
 import ../picture/overlay
 import ../picture/pins
 import ../rules/calendar
+import ../rules/grid { Cell }
 import ../state/cursor
 import ../state/playback
 import ../state/toolbox
+import ./inspector { Inspector }
 
 const fade_ms = 400.0
 
@@ -41,9 +43,22 @@ fn paint_foreground(pen: Pen) {
   if playback.run is some(run) {
     eels.paint(pen, run.journeys, playback.time)
     if playback.pins is some(marks) { pins.paint(pen, marks) }
-  } else if cursor.cell is some(cell) {
+    return
+  }
+
+  for cell in playback.plan.baskets() { overlay.paint_basket_tag(pen, cell, basket_tag(cell)) }
+
+  if cursor.cell is some(cell) {
     overlay.paint_cursor(pen, cell, playback.plan.price(cell, toolbox.change) is not none)
   }
+}
+
+fn basket_tag(cell: Cell) -> Text {
+  site = playback.plan.at(cell)
+  gap = site.basket else panic("only baskets have tags")
+  if not playback.waters.is_wet(cell) { return "{gap} cm · dry" }
+  if site.has_drowned_basket(playback.level) { return "{gap} cm · under the flood" }
+  "{gap} cm · {playback.waters.percent(cell)}% of current"
 }
 
 live caption = if playback.is_building {
@@ -59,7 +74,6 @@ live caption = if playback.is_building {
 
 pub view WetlandMap() {
   <figure class="map" class.building={playback.is_building}>
-    <figcaption>{@caption}</figcaption>
     <div class="viewport">
       <canvas
         role="application"
@@ -74,5 +88,6 @@ pub view WetlandMap() {
         on.mount={await animate(element)}
       ></canvas>
     </div>
+    <figcaption><span class="caption">{@caption}</span><Inspector/></figcaption>
   </figure>
 }
