@@ -5,6 +5,7 @@ import widgets/tooltips
 import ./state/cursor
 import ./state/playback
 import ./state/workshop
+import ./views/about { Masthead }
 import ./views/brief { Brief, ChallengeTabs, Verdict }
 import ./views/controls { PlaybackControls }
 import ./views/ledger { Ledger }
@@ -37,7 +38,7 @@ fn press_key(event: KeyEvent) {
 
 view Page() {
   <div class="game dark" on.keydown={press_key(event)}>
-    <header><h1>"Stone Channels for Eels"</h1></header>
+    <Masthead/>
     <main>
       <ChallengeTabs/>
       <tabs.Panel id="challenges" class="board">

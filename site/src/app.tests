@@ -1,4 +1,4 @@
-import test_tabs { wait }
+import test_tabs { css, wait }
 import ./player { looks_wet, open_game }
 
 with test_tabs
@@ -12,4 +12,30 @@ test "the map shows the river, the creek, the marsh and the flats filling in tur
       expect looks_wet(tab, column, row) == (height <= step)
     }
   }
+}
+
+test "eels are swimming down the river on the first screen" {
+  set_time_limit(120s)
+  tab = open_game()
+  var frames = 0
+  while not player.has_large_eel(tab, 3, 5) {
+    wait(250ms)
+    frames += 1
+    expect frames < 80
+  }
+}
+
+test "the first screen credits the Gunditjmara, and the dialogs open and close" {
+  tab = open_game()
+  expect tab.has_text(
+    css("hgroup"),
+    "An invented wetland, inspired by the eel channels of the Gunditjmara",
+  )
+  tab.click("The real eel channels")
+  expect tab.has_text(css("dialog"), "Budj Bim")
+  tab.press("escape")
+  tab.click("How it works")
+  expect tab.has_text(css("dialog"), "Eels follow the current.")
+  tab.click("Back to the wetland")
+  expect tab.count(css("dialog")) == 0
 }

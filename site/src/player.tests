@@ -12,9 +12,19 @@ fn color(tab: BrowserTab, column: Int, row: Int, lift: Int = 0) -> TestColor {
   tab.color_at(css("canvas"), x, y)
 }
 
+// An eel or a reed may be in the way, so this looks at three points of the cell.
 pub fn looks_wet(tab: BrowserTab, column: Int, row: Int) -> Bool {
-  seen = color(tab, column, row)
-  seen.b > seen.r + 10
+  [0, -11, 11].any(lift => {
+    seen = color(tab, column, row, lift: lift)
+    seen.b > seen.r + 30
+  })
+}
+
+// An eel is only a few units wide, so this looks right across the cell.
+pub fn has_large_eel(tab: BrowserTab, column: Int, row: Int) -> Bool {
+  List.filled_by(11, i => 3 * i - 15).any(
+    lift => color(tab, column, row, lift: lift) == TestColor { r: 27, g: 42, b: 38, a: 255 }
+  )
 }
 
 // Goes by the color just above where the pin's number would be.

@@ -1,11 +1,14 @@
 // Paints the eels that are swimming.
 import math { pi }
+import ../rules/calendar
 import ../rules/eel
 import ../rules/grid
 import ../rules/journey { Journey }
 import ../rules/wetland
 import ./brush { Pen }
 import ./geometry { Point, between, center, polar }
+
+const scout_lap_seconds = 18.0
 
 // How wide an eel is at each joint, from its nose to its tail.
 const profile: List<F64> = [0.35, 0.95, 1.0, 1.0, 0.95, 0.9, 0.8, 0.65, 0.45, 0.1]
@@ -16,6 +19,15 @@ pub fn paint(pen: Pen, journeys: [Journey], time: F64) {
     if journey.fate_at(time.floor().to_int_clamped(0, journey.end())) == :swimming {
       paint_eel(pen, journey, id, time)
     }
+  }
+}
+
+// Scouts swim their first season over and over, strung out one behind another.
+pub fn paint_scouts(pen: Pen, scouts: [Journey], seconds: F64) {
+  for id, scout in scouts {
+    laps = seconds / scout_lap_seconds + F64(id) / F64(scouts.size)
+    ticks = (laps - laps.floor()) * F64(calendar.season_ticks)
+    if ticks < F64(scout.moves.size) { paint_eel(pen, scout, id, F64(scout.entered) + ticks) }
   }
 }
 

@@ -7,12 +7,15 @@ import ../picture/overlay
 import ../picture/pins
 import ../rules/calendar
 import ../rules/grid { Cell }
+import ../rules/scouts
 import ../state/cursor
 import ../state/playback
 import ../state/toolbox
 import ./inspector { Inspector }
 
 const fade_ms = 400.0
+
+live preview = scouts.send(playback.plan, playback.level)
 
 fn animate(canvas: HTMLCanvasElement) {
   pen = backdrop.prepare(canvas) else return
@@ -27,25 +30,25 @@ fn animate(canvas: HTMLCanvasElement) {
 
     shown.paint(pen)
     if now < fade_end { fading.paint(pen, opacity: (fade_end - now) / fade_ms) }
-    paint_ripples(pen, shown, now)
-    paint_foreground(pen)
+    seconds = if Window.matches_media("(prefers-reduced-motion: reduce)") {
+      0.0
+    } else {
+      now / 1000.0
+    }
+
+    for ripple in shown.ripples { overlay.paint_ripple(pen, ripple, seconds) }
+
+    if playback.is_building { paint_building(pen, seconds) } else { paint_run(pen) }
   }
 }
 
-fn paint_ripples(pen: Pen, shown: Backdrop, now: F64) {
-  is_still = Window.matches_media("(prefers-reduced-motion: reduce)")
-  for ripple in shown.ripples {
-    overlay.paint_ripple(pen, ripple, if is_still { 0.0 } else { now / 1000.0 })
-  }
+fn paint_run(pen: Pen) {
+  if playback.run is some(run) { eels.paint(pen, run.journeys, playback.time) }
+  if playback.pins is some(marks) { pins.paint(pen, marks) }
 }
 
-fn paint_foreground(pen: Pen) {
-  if playback.run is some(run) {
-    eels.paint(pen, run.journeys, playback.time)
-    if playback.pins is some(marks) { pins.paint(pen, marks) }
-    return
-  }
-
+fn paint_building(pen: Pen, seconds: F64) {
+  eels.paint_scouts(pen, @preview, seconds)
   for cell in playback.plan.baskets() { overlay.paint_basket_tag(pen, cell, basket_tag(cell)) }
 
   if cursor.cell is some(cell) {
