@@ -31,6 +31,7 @@ h1 { font-size: 1.6rem; }
 
 .report { grid-column: 1 / -1; display: grid; gap: 0.5rem; min-width: 0; }
 .report h2 { margin: 0.5rem 0 0; }
+.report mark { padding: 0.1rem 0.4rem; border-radius: 0.3rem; font-weight: 600; color: #1d1710; background: var(--stranded); }
 .report p { font-size: 0.85rem; }
 
 aside { grid-row: span 2; display: grid; gap: 0.75rem; padding: 1rem; border-radius: 0.75rem; background: var(--card); }

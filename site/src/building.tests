@@ -80,7 +80,7 @@ test "the keys can explore the map and build on it" {
   tab.click("Basket")
   for key in ["left", "up", "up", "space"] { tab.press_in(css("canvas"), key) }
 
-  expect inspected(tab) == "Shallow creek with a 3 cm basket. Carries 100% of the current."
+  expect inspected(tab) == "Shallow creek with a 2 cm basket. Carries 100% of the current."
 }
 
 test "clicking a basket again changes its gaps, and costs nothing" {

@@ -20,9 +20,10 @@ test "taking every large eel loses, and halves the next year's eels" {
   tab = open_game()
   build_blockade(tab, 3)
   run_to_end(tab)
-  expect tab.texts(css(".verdict h3")) == ["Year 1 let 0 large eels go free to breed."]
+  expect tab.texts(css(".verdict h3")) == ["Year 1 fell short, with 0 large eels free to breed."]
   expect tab.texts(css(".brief .sr-only")) == ["Met:", "Missed:", "Missed:"]
   expect tab.texts(css("tbody tr")) == ["1 150 75 25 0 50 0 0", "2 75 38 12 0 25 0 0"]
+  expect tab.texts(css("tbody mark")) == ["25", "0", "12", "0"]
   expect tab.count(css(".won")) == 0
 }
 

@@ -22,9 +22,9 @@ pub fn looks_wet(tab: BrowserTab, column: Int, row: Int) -> Bool {
 
 // An eel is only a few units wide, so this looks right across the cell.
 pub fn has_large_eel(tab: BrowserTab, column: Int, row: Int) -> Bool {
-  List.filled_by(11, i => 3 * i - 15).any(
-    lift => color(tab, column, row, lift: lift) == TestColor { r: 27, g: 42, b: 38, a: 255 }
-  )
+  List
+    .filled_by(11, i => 3 * i - 15)
+    .any(lift => color(tab, column, row, lift: lift) == TestColor { r: 27, g: 42, b: 38, a: 255 })
 }
 
 // Goes by the color just above where the pin's number would be.

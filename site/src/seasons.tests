@@ -18,7 +18,7 @@ test "each season has its own catch, on the timeline, on the map and in the coun
   expect tab.texts(css(".caption")) == ["Autumn, year 1 · Low water"]
   expect tab.texts(css(".legend li")) == ["12 caught", "0 stranded", "0 swept past by floods"]
   expect tab.texts(css(".ledger li"))[0] == "Caught (12 large) 12"
-  expect player.pin_at(tab, 3, 3, lift: 28) == "caught" and player.pin_at(tab, 9, 3, lift: 28) == ""
+  expect player.pin_at(tab, 3, 3, lift: 18) == "caught" and player.pin_at(tab, 9, 3, lift: 18) == ""
 
   // Looking back doesn't hide what came later.
   expect tab.count(css(".timeline b")) == 8

@@ -20,35 +20,37 @@ const arrow: List<(F64, F64)> = [
   (-1.2, -0.8), (0.6, -0.8), (1.35, 0.0), (0.6, 0.8), (-1.2, 0.8), (-0.9, 0.0),
 ]
 
+// A place where this many eels were swept past gets a glow.
+const heavy_sweep = 5
+
 pub fn paint(pen: Pen, marks: Marks) {
   for cell, count in marks.swept {
-    if count > 0 {
-      brush.disc(pen, center(cell), 22.0 + 2.0 * F64(count).sqrt(), "rgb(150 90 240 / 0.35)")
+    if count >= heavy_sweep {
+      brush.disc(pen, center(cell), 22.0 + 2.5 * F64(count).sqrt(), "rgb(150 90 240 / 0.35)")
     }
   }
 
   for cell in 0..grid.cell_count {
-    pins = [
-      (Pin.caught, marks.caught[cell]),
-      (Pin.stranded, marks.stranded[cell]),
-      (Pin.swept, marks.swept[cell]),
-    ].filter(((_, count)) => count > 0)
+    shown = Pin.all.filter(pin => pin.count(marks, cell) > 0)
 
-    // Pins that share a cell stand side by side, and above a basket so as not to hide it.
-    lift = if marks.caught[cell] > 0 { min(28.0, center(cell).y - 20.0) } else { 0.0 }
-    for i, (pin, count) in pins {
-      paint_pin(
-        pen,
-        pin,
-        count,
-        center(cell) + Point { x: 19.0 * F64(2 * i + 1 - pins.size), y: -lift },
-      )
+    // Pins that share a cell are stacked. A catch sits high, so that its basket still shows.
+    top = if shown == [Pin.caught] { -18.0 } else { -14.0 * F64(shown.size - 1) }
+    for i, pin in shown {
+      paint_pin(pen, pin, pin.count(marks, cell), center(cell) + Point { y: top + 28.0 * F64(i) })
     }
   }
 }
 
+fn Pin.count(self, marks: Marks, cell: grid.Cell) -> Int {
+  match self {
+    :caught => marks.caught[cell]
+    :stranded => marks.stranded[cell]
+    :swept => marks.swept[cell]
+  }
+}
+
 fn paint_pin(pen: Pen, pin: Pin, count: Int, at: Point) {
-  radius = min(10.0 + 1.2 * F64(count).sqrt(), 19.0)
+  radius = min(9.5 + 1.2 * F64(count).sqrt(), 17.0)
   match pin {
     :caught => brush.disc(pen, at, radius, pin.color)
     :stranded => trace_shape(pen, diamond, at, radius)

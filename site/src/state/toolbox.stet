@@ -9,7 +9,9 @@ pub table Tool | label: Str {
 }
 
 pub var tool = Tool.basket
-pub var gap: Gap = 3
+
+// This starts too fine on purpose, since choosing a gap is the first challenge.
+pub var gap: Gap = 2
 pub var bed: Bed = 1
 pub var crest: Crest = 2
 

@@ -3,8 +3,8 @@ import widgets/dialog { Dialog }
 import ../rules/migration { breeders_needed }
 
 table Topic | title: Str {
-  rules | "How it works"
-  origins | "The real eel channels"
+  rules     | "How it works"
+  origins   | "The real eel channels"
 }
 
 pub view Masthead() {
@@ -17,7 +17,9 @@ pub view Masthead() {
         "An invented wetland, inspired by the eel channels of the Gunditjmara people in Australia"
       </p>
     </hgroup>
-    for topic in Topic.all { <button class="small" on.click={@open = topic}>{topic.title}</button> }
+    for topic in Topic.all {
+      <button class="small" on.click={@open = topic}>{topic.title}</button>
+    }
   </header>
   if @open is some(topic) {
     <Dialog class="about" aria-label={topic.title} on.close={@open = none}>

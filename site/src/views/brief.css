@@ -1,5 +1,5 @@
 .brief, .verdict { display: grid; gap: 0.4rem; }
-h2 { margin: 0; font-size: 1.35rem; }
+h2 { margin: 0; font: 700 1.45rem var(--font-heading); }
 h3 { margin: 0; }
 p { font-size: 0.9rem; line-height: 1.4; }
 
@@ -25,4 +25,4 @@ li { display: flex; align-items: center; gap: 0.45rem; margin: 0; font-size: 0.8
   background: color-mix(in srgb, var(--tone) 13%, transparent);
 }
 .verdict.lost { --tone: var(--stranded); }
-.verdict h3 { font-size: 1.1rem; color: var(--tone); }
+.verdict h3 { font-size: 1rem; color: var(--tone); }

@@ -29,8 +29,8 @@ fn shortfall(run: Outcome, miss: Miss) -> Text {
   figure = miss.goal.figure(run.years[miss.year])
   large_eels = figure.with_noun("large eel", "large eels")
   match miss.goal {
-    :harvest => "Year {miss.year + 1} gave a catch of {large_eels}."
-    :breeders => "Year {miss.year + 1} let {large_eels} go free to breed."
+    :harvest => "Year {miss.year + 1} fell short, with {large_eels} caught."
+    :breeders => "Year {miss.year + 1} fell short, with {large_eels} free to breed."
     :waste => "Year {miss.year + 1} wasted {figure} eels."
   }
 }

@@ -1,9 +1,11 @@
 // A table of the years that have passed.
 import fields
 import extra/data_table { column }
+import ../rules/challenge { Goal }
 import ../rules/migration
 import ../rules/tally { Tally }
 import ../state/playback
+import ../state/progress
 
 pub data Row {
   year: Int,
@@ -42,6 +44,18 @@ fn row(index: Int, tally: Tally) -> Row {
   }
 }
 
+fn is_missed(record: Row, field: Str) -> Bool {
+  goal = match field {
+    "large_caught" => Goal.harvest
+    "large_escaped" => Goal.breeders
+    "small_caught" if record.small_caught > 0 => Goal.waste
+    "stranded" if record.stranded > 0 => Goal.waste
+    else => return false
+  }
+
+  not progress.current.is_met(goal, playback.years_seen[record.year - 1])
+}
+
 pub view Report() {
   live rows = List.filled_by(playback.years_seen.size, i => row(i, playback.years_seen[i]))
   live columns = [
@@ -58,7 +72,15 @@ pub view Report() {
 
   <section class="report">
     <h2>"Year by year"</h2>
-    <data_table.Table table={@table} label="Year by year" cards={false} class="pin-first"/>
+    <data_table.Table table={@table} label="Year by year" cards={false} class="pin-first">
+      view cell(record, field) {
+        if is_missed(record, field) {
+          <mark title="This missed the goal">{@table.cell_text(record, field)}</mark>
+        } else {
+          {@table.cell_text(record, field)}
+        }
+      }
+    </data_table.Table>
     <p class="muted">
       "Eels that are still swimming when a year ends are carried into the next. If fewer than {migration.breeders_needed} large eels reach the sea, fewer eels enter the year after."
     </p>

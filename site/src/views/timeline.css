@@ -13,6 +13,10 @@ button span { font-size: 0.7rem; line-height: 1rem; color: #fff; }
 button b { inset: 0.1rem 0 auto; font-size: 0.9rem; color: var(--caught); }
 [aria-current="true"]::after { content: ""; position: absolute; inset: 0; border: 2px solid #fff6e2; border-radius: 0.5rem; }
 
+.year { container-type: inline-size; }
+@container (width < 13rem) { .long { display: none; } }
+@container (width >= 13rem) { .short { display: none; } }
+
 i { border-top: 2px solid #ffffff66; }
 .drought { background: #8a6a3a; }
 .low { background: #2d7f86; }

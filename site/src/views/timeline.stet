@@ -60,8 +60,9 @@ view SeasonButton(year: Int, season: Season, level: Level) {
       if playback.is_building { workshop.preview(level) } else { playback.show_season(@period) }
     }
   >
-    <i class="{level.name}" style.height="{level.height * 18}%"></i>
+    <i class="{level.name}" style.height="{10 + level.height * 15}%"></i>
     if @harvest is some(harvest) { <b>"{harvest}"</b> }
-    <span>{season.label.first_bytes(3)}</span>
+    <span class="short">{season.label.first_bytes(3)}</span>
+    <span class="long">{season.label}</span>
   </button>
 }

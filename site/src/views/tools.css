@@ -8,7 +8,7 @@
 .settings p { font-size: 0.82rem; line-height: 1.35; color: var(--muted-foreground); }
 .settings .lesson { font-size: 0.9rem; color: var(--foreground); }
 
-.gap { grid-template-columns: auto 1fr; gap: 0.75rem; align-items: center; }
+.gap { display: flex; gap: 0.75rem; align-items: center; white-space: nowrap; }
 
 .sieve { display: grid; grid-template-columns: repeat(6, 1fr); gap: 2px; margin: 0; padding: 0; }
 .sieve li {
