@@ -41,3 +41,11 @@ aside { grid-row: span 2; display: grid; gap: 0.75rem; padding: 1rem; border-rad
 .map-bar { display: flex; flex-wrap: wrap; align-items: center; gap: 0.5rem 1rem; min-height: 2.4rem; }
 .playback { display: flex; gap: 0.35rem; }
 .playback button:first-child { min-width: 5.2rem; }
+
+/* In one column, the challenge goes above the map and the tools just under it. */
+@media (width < 60rem) {
+  .game { padding-inline: 0.75rem; }
+  .board { grid-template: none / minmax(0, 1fr); gap: 0.75rem; }
+  aside { display: contents; }
+  .brief { order: -1; }
+}

@@ -39,3 +39,22 @@ test "the first screen credits the Gunditjmara, and the dialogs open and close" 
   tab.click("Back to the wetland")
   expect tab.count(css("dialog")) == 0
 }
+
+test "it fits a phone, where a tap builds and a swipe only scrolls" {
+  tab = open_game()
+  tab.resize(390, 800)
+  player.touch(tab, 3, 3)
+  tab.finger_up()
+  expect player.days_left(tab) == 36
+  player.touch(tab, 8, 3)
+  tab.finger_move(css("canvas"), 100.0, 104.0)
+  tab.finger_up()
+  expect player.days_left(tab) == 36 and not tab.overflows_horizontally(css("html"))
+  player.run_to_end(tab)
+  expect not tab.overflows_horizontally(css("html"))
+}
+
+test "no run of clicks and keys breaks the page" {
+  set_time_limit(240s)
+  open_game().run_random_steps(60)
+}

@@ -21,3 +21,15 @@ figcaption {
 }
 .caption { flex: none; font: 1rem var(--font-heading); }
 figcaption :global(.inspector) { margin: 0; font-size: 0.82rem; }
+
+.swipe { display: none; }
+
+/* On a phone the map is too small to tap or read, so it scrolls unless the years are playing. */
+@media (width < 44rem) {
+  .viewport { overflow-x: auto; border-radius: 0.75rem; }
+  .still canvas { min-width: 44rem; touch-action: manipulation; }
+  .still .swipe { display: block; margin-bottom: 0.3rem; font-size: 0.8rem; }
+
+  figcaption { position: static; display: grid; gap: 0; align-content: start; min-height: 4.2rem; padding-top: 0.4rem; }
+  .caption, figcaption :global(.inspector:not(:empty)) { padding: 0; background: none; }
+}

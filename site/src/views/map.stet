@@ -76,7 +76,8 @@ live caption = if playback.is_building {
 }
 
 pub view WetlandMap() {
-  <figure class="map" class.building={playback.is_building}>
+  <figure class="map" class.building={playback.is_building} class.still={not playback.is_playing}>
+    <p class="swipe muted">"Swipe sideways to see the whole map."</p>
     <div class="viewport">
       <canvas
         role="application"

@@ -9,6 +9,7 @@
 .settings .lesson { font-size: 0.9rem; color: var(--foreground); }
 
 .gap { display: flex; gap: 0.75rem; align-items: center; white-space: nowrap; }
+.gap input { flex: 1; }
 
 .sieve { display: grid; grid-template-columns: repeat(6, 1fr); gap: 2px; margin: 0; padding: 0; }
 .sieve li {

@@ -83,7 +83,7 @@ view ChannelSettings() {
       "A deep channel runs even in a drought, but a flood goes right over its baskets."
     }
   </p>
-  <p>"Drag from water to water. Higher ground takes more days to cut."</p>
+  <p>"Cut a line from water to water. Higher ground takes more days to cut."</p>
 }
 
 view DamSettings() {
