@@ -32,13 +32,10 @@ pub fn fill(pen: Pen, color: Str) {
   pen.fill()
 }
 
+// A dark rim stands in for the canvas's own shadows, which are too slow to repaint during a drag.
 pub fn fill_raised(pen: Pen, color: Str) {
-  pen.save()
-  pen.shadow_color = "rgb(30 26 14 / 0.5)"
-  pen.shadow_blur = 9
-  pen.shadow_offset_y = 4
+  stroke(pen, "rgb(40 32 14 / 0.24)", 6.0)
   fill(pen, color)
-  pen.restore()
 }
 
 // Lays bands of a thin color just inside the path, so that it's strongest at the edge.

@@ -8,6 +8,7 @@ import ../picture/pins
 import ../rules/calendar
 import ../rules/grid { Cell }
 import ../rules/scouts
+import ../rules/wetland { Level }
 import ../state/cursor
 import ../state/playback
 import ../state/toolbox
@@ -19,15 +20,13 @@ live preview = scouts.send(playback.plan, playback.level)
 
 fn animate(canvas: HTMLCanvasElement) {
   pen = backdrop.prepare(canvas) else return
-  var shown = Backdrop(playback.plan, playback.level)
+  var painted = Map<Level, Backdrop>()
+  var shown = current_backdrop(edit painted)
   var fading = copy shown, fade_end = 0.0
   loop {
     now = await Window.next_frame()
-    if shown.level != playback.level { (fading, fade_end) = (copy shown, now + fade_ms) }
-    if shown.level != playback.level or shown.plan != playback.plan {
-      shown = Backdrop(playback.plan, playback.level)
-    }
-
+    if shown.level != playback.level { (fading, fade_end) = (shown, now + fade_ms) }
+    shown = current_backdrop(edit painted)
     shown.paint(pen)
     if now < fade_end { fading.paint(pen, opacity: (fade_end - now) / fade_ms) }
     seconds = if Window.matches_media("(prefers-reduced-motion: reduce)") {
@@ -40,6 +39,14 @@ fn animate(canvas: HTMLCanvasElement) {
 
     if playback.is_building { paint_building(pen, seconds) } else { paint_run(pen) }
   }
+}
+
+// Each water level is painted only once, until the plan changes.
+fn current_backdrop(edit painted: Map<Level, Backdrop>) -> Backdrop {
+  if painted.get(playback.level) is some(kept) and kept.plan == playback.plan { return kept }
+  fresh = Backdrop(playback.plan, playback.level)
+  painted[playback.level] = copy fresh
+  fresh
 }
 
 fn paint_run(pen: Pen) {
