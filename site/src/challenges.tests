@@ -38,4 +38,6 @@ test "choosing another challenge stops the years, and shows its own weather" {
   expect tab.texts(css(".timeline h3")) == ["Year 1 Drought", "Year 2 Flood", "Year 3 Wet"]
   tab.click("Autumn, year 2")
   expect tab.texts(css(".caption")) == ["Your plan · Flood"]
+  tab.click("Let the years pass")
+  expect tab.texts(css(".caption")) == ["Summer, year 1 · Drought"] and tab.count(css("table")) == 0
 }

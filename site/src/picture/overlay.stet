@@ -2,7 +2,9 @@
 import browser
 import math { pi }
 import ../rules/grid { Cell }
+import ../rules/plan { Plan }
 import ../rules/water { Water }
+import ../rules/wetland { Level }
 import ./brush { Pen }
 import ./geometry { Point, center, noise, polar }
 
@@ -45,6 +47,13 @@ pub fn paint_cursor(pen: Pen, cell: Cell, is_allowed: Bool) {
 }
 
 // A label under a basket, which says how it would do in this water.
+pub fn basket_tag(plan: Plan, water: Water, level: Level, cell: Cell) -> Text {
+  gap = plan.at(cell).basket else panic("only baskets have tags")
+  if not water.is_wet(cell) { return "{gap} cm · dry" }
+  if plan.at(cell).has_drowned_basket(level) { return "{gap} cm · under the flood" }
+  "{gap} cm · {water.percent(cell)}% of current"
+}
+
 pub fn paint_basket_tag(pen: Pen, cell: Cell, text: Str) {
   at = Point {
     x: center(cell).x.clamp(80.0, geometry.width - 80.0),

@@ -21,3 +21,9 @@ test "the advice fits the mistake" {
   ]) == :fish_shallows
   expect advise(:marsh, [(3, 3, :set_basket(4))]) == :mend_shallows
 }
+
+test "eels that are shut in by dams aren't blamed on the baskets" {
+  run = Outcome(samples.built([dam, (3, 3, :raise(2))]), :basket)
+  expect run.years[0].swimming == 150
+  expect for_miss(run, Miss { year: 0, goal: :breeders }) == :open_way
+}

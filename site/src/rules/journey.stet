@@ -16,12 +16,13 @@ pub type Journey {
   // Nothing more happens to an eel once it's caught, has escaped or is stranded.
   claim every i in 0..@moves.size - 1 { @moves[i].fate == :swimming }
 
+// Every move keeps the rules, and an eel is only left swimming when the years have run out.
 pub spec fn Journey.is_lawful(self, world: World) -> Bool {
-  (every i in 0..@moves.size {
-    eel.is_lawful(world, @girth, @cell_before(i), @entered + i, @moves[i])
-  })
-    and @end() <= world.end()
+  @end() <= world.end() <= Int.max_value()
     and (@fate() != :swimming or @end() == world.end())
+    and every i in 0..@moves.size {
+      eel.is_lawful(world, @girth, @cell_before(i), @entered + i, @moves[i])
+    }
 }
 
 pub fn Journey.new(world: World, girth: Girth, entered: Int, edit rng: Rng) -> Journey {

@@ -28,6 +28,8 @@ fn arrivals(season: Season, breeders: Int) -> Int {
 }
 
 pub fn journeys(world: World) -> List<Journey> {
+  claim every one in result { one.is_lawful(world) }
+
   var all = List<Journey>()
   var breeders = breeders_needed
   for year in 0..world.years.size {
@@ -44,6 +46,7 @@ pub fn journeys(world: World) -> List<Journey> {
 fn send_down(world: World, start: Int, count: Int, edit all: List<Journey>) {
   claim all.size == old all.size + max(count, 0)
   claim all[..old all.size] == old all
+  claim every i in old all.size..all.size { all[i].is_lawful(world) }
 
   for i in 0..count {
     var rng = random.stream(seed, all.size)

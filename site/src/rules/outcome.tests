@@ -1,3 +1,5 @@
+import ./grid
+import ./wetland
 import ./samples
 import ./site { Bed, Change, Gap }
 
@@ -47,4 +49,11 @@ test "each challenge defeats the simple plan that it's meant to improve on" {
 
 test "taking every large eel loses" {
   expect miss(:basket, creek_basket + [(3, 5, :raise(2))]) == Miss { year: 0, goal: :breeders }
+}
+
+test "the first challenge is won by doing as it says, anywhere in the creek" {
+  for cell in 0..grid.cell_count {
+    if wetland.ground_at(cell) != :creek { continue }
+    expect Outcome(samples.scattered([(cell, :set_basket(4))]), :basket).miss is none
+  }
 }

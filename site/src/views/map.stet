@@ -6,7 +6,6 @@ import ../picture/eels
 import ../picture/overlay
 import ../picture/pins
 import ../rules/calendar
-import ../rules/grid { Cell }
 import ../rules/scouts
 import ../rules/wetland { Level }
 import ../state/cursor
@@ -56,19 +55,17 @@ fn paint_run(pen: Pen) {
 
 fn paint_building(pen: Pen, seconds: F64) {
   eels.paint_scouts(pen, @preview, seconds)
-  for cell in playback.plan.baskets() { overlay.paint_basket_tag(pen, cell, basket_tag(cell)) }
+  for cell in playback.plan.baskets() {
+    overlay.paint_basket_tag(
+      pen,
+      cell,
+      overlay.basket_tag(playback.plan, playback.waters, playback.level, cell),
+    )
+  }
 
   if cursor.cell is some(cell) {
     overlay.paint_cursor(pen, cell, playback.plan.price(cell, toolbox.change) is not none)
   }
-}
-
-fn basket_tag(cell: Cell) -> Text {
-  site = playback.plan.at(cell)
-  gap = site.basket else panic("only baskets have tags")
-  if not playback.waters.is_wet(cell) { return "{gap} cm · dry" }
-  if site.has_drowned_basket(playback.level) { return "{gap} cm · under the flood" }
-  "{gap} cm · {playback.waters.percent(cell)}% of current"
 }
 
 live caption = if playback.is_building {
