@@ -63,3 +63,27 @@ test "nothing can be built or undone while the years pass" {
   tab.click("Change the plan")
   expect days_left(tab) == 36 and tab.is_disabled("Redo")
 }
+
+test "small eels in the catch aren't counted as large" {
+  tab = open_game()
+  build_blockade(tab, 3)
+  run_to_end(tab)
+  expect ledger(tab)[..3]
+    == ["225 eels entered", "Caught (113 large) 150", "Escaped to sea (0 large) 75"]
+  expect tab.texts(css(".timeline b")) == ["15", "36", "15", "9", "8", "18", "7", "5"]
+}
+
+test "with every route dammed, the eels crowd in the lake and are carried from year to year" {
+  tab = open_game()
+  tab.click("Dam")
+  click_cell(tab, 3, 3)
+  click_cell(tab, 3, 5)
+  tab.hover("Dam")
+  expect player.inspected(tab) == "No water gets to the sea at this level, so eels will wait."
+  run_to_end(tab)
+  wait(500ms)
+  expect player.has_large_eel(tab, 0, 4) and not player.has_large_eel(tab, 10, 5)
+  expect tab.texts(css("tbody tr")) == ["1 150 0 0 0 0 0 150", "2 75 0 0 0 0 0 225"]
+  tab.click("Summer, year 2")
+  expect ledger(tab)[0] == "15 eels entered + 150 from last season"
+}
