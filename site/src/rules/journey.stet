@@ -65,6 +65,9 @@ pub fn Journey.last_cell(self) -> Cell { @moves[@moves.size - 1].to }
 
 // What has become of the eel when `tick` is about to begin. It's none until the eel has entered.
 pub fn Journey.fate_at(self, tick: Int) -> Fate? {
+  claim (result is none) == (tick <= @entered)
+  claim if tick > @entered { result == @moves[min(tick - @entered, @moves.size) - 1].fate }
+
   if tick <= @entered { return none }
   if tick < @end() { :swimming } else { @fate() }
 }
