@@ -27,6 +27,17 @@ test "taking every large eel loses, and halves the next year's eels" {
   expect tab.count(css(".won")) == 0
 }
 
+test "a dam that stops the water in a drought is named as the reason for the loss" {
+  tab = open_game()
+  build_blockade(tab, 6)
+  tab.click("3. The big dry")
+  run_to_end(tab)
+  expect tab.texts(css(".verdict h3")) == ["Year 2 fell short, with 22 large eels caught."]
+  expect tab.texts(css(".verdict p")) == [
+    "Your dams stopped all the water in summer and spring, and left eels waiting. Remove a dam, or cut a way around it that's deep enough to stay wet.",
+  ]
+}
+
 test "choosing another challenge stops the years, and shows its own weather" {
   tab = open_game()
   tab.click("6. Built to last")

@@ -4,9 +4,24 @@ import ./site { Change }
 
 const dam: (Int, Int, Change) = (3, 5, :raise(2))
 
+const short_cut: List<(Int, Int, Change)> = [
+  (5, 5, :cut(0)), (6, 5, :cut(0)), (7, 5, :cut(0)), (6, 5, :set_basket(5)),
+]
+
 fn advise(challenge: Challenge, works: [(Int, Int, Change)]) -> Advice? {
   run = Outcome(samples.built(works), challenge)
   run.miss.map(miss => for_miss(run, miss))
+}
+
+// The year that was lost, counted from 1, the figure that lost it, and the words of the advice.
+fn verdict(challenge: Challenge, works: [(Int, Int, Change)]) -> (Int, Int, Text)? {
+  run = Outcome(samples.built(works), challenge)
+  miss = try run.miss
+  (miss.year + 1, miss.goal.figure(run.years[miss.year]), for_miss(run, miss).text)
+}
+
+fn blames_dams(seasons: Str) -> Text {
+  "Your dams stopped all the water in {seasons}, and left eels waiting. Remove a dam, or cut a way around it that's deep enough to stay wet."
 }
 
 test "the advice fits the mistake" {
@@ -26,4 +41,29 @@ test "eels that are shut in by dams aren't blamed on the baskets" {
   run = Outcome(samples.built([dam, (3, 3, :raise(2))]), :basket)
   expect run.years[0].swimming == 150
   expect for_miss(run, Miss { year: 0, goal: :breeders }) == :open_way
+}
+
+test "a short catch is blamed on the dams when the year ends with the way shut" {
+  works: List<(Int, Int, Change)> = [dam, (3, 3, :set_basket(6))]
+  expect verdict(:drought, works) == (2, 22, blames_dams("summer and spring"))
+  expect verdict(:drought, works + short_cut) == (2, 22, blames_dams("summer and spring"))
+  expect verdict(:flood, works + short_cut) == (1, 22, blames_dams("summer, autumn and spring"))
+  expect verdict(:basket, [dam, (3, 3, :raise(2)), (9, 3, :set_basket(4))])
+    == (1, 0, blames_dams("summer, autumn, winter and spring"))
+}
+
+test "the same works win the big dry once the dam is removed" {
+  run = Outcome(samples.built(short_cut + [(3, 3, :set_basket(6))]), :drought)
+  expect run.miss is none and run.years.map(year => year.large_caught) == [39, 38, 41]
+}
+
+test "the dams aren't blamed with no basket, for too few breeders, or if the way opens again" {
+  expect verdict(:basket, [dam, (3, 3, :raise(2))]) == (1, 0, Advice.set_basket.text)
+  expect verdict(:flood, [dam, (3, 3, :set_basket(5))]) == (1, 22, Advice.let_go.text)
+  expect verdict(:generations, [(3, 5, :raise(3)), (3, 3, :set_basket(6))])
+    == (5, 18, Advice.draw_current.text)
+}
+
+test "a creek that dries up by itself isn't blamed on dams" {
+  expect verdict(:flood, [(3, 3, :set_basket(4))]) == (1, 8, Advice.dig_deep.text)
 }
