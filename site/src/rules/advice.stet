@@ -1,22 +1,56 @@
 // Explains why a year missed a goal, and what might help.
-import ./calendar
+import ./calendar { Season }
 import ./challenge { Miss }
+import ./grid { Cell }
 import ./outcome { Outcome }
 import ./tally { Tally }
 
-pub table Advice | text: Str {
-  set_basket     | "There's no basket yet. Set one in the creek, or in a channel of your own."
-  reach_water    | "No current reached a basket in autumn, when most eels run. A channel needs water at both ends."
-  dig_deep       | "In a drought only the river and deep channels run. Cut a deep channel across a bend, and set a basket in it."
-  fish_shallows  | "The flood went over your deep baskets. One in the creek or a shallow channel keeps working."
-  draw_current   | "Eels follow the current. Send more of it to a basket with a dam or a short cut, or try other gaps."
-  let_go         | "Widen a basket's gaps, or leave a strong current with no basket in it."
-  open_way       | "Many eels were still waiting for a current. Leave the water a way to the sea."
-  widen_gaps     | "Your baskets held small eels. Gaps of 4 cm let them all through."
-  mend_shallows  | "Falling water stranded eels. Look where on the map, and then dam that place off or cut a channel through it."
+pub type Advice =
+  | set_basket
+  | remove_dam(shut_seasons: List<Season>)
+  | reach_water
+  | dig_deep
+  | fish_shallows
+  | draw_current
+  | let_go
+  | open_way
+  | widen_gaps
+  | mend_shallows
+
+pub table Advice.text(self) -> Text {
+  :set_basket          => "There's no basket yet. Set one in the creek, or in a channel of your own."
+  :remove_dam(seasons) => "Your dams stopped all the water in {in_words(seasons)}, and left eels waiting. Remove a dam, or cut a way around it that's deep enough to stay wet."
+  :reach_water         => "No current reached a basket in autumn, when most eels run. A channel needs water at both ends."
+  :dig_deep            => "In a drought only the river and deep channels run. Cut a deep channel across a bend, and set a basket in it."
+  :fish_shallows       => "The flood went over your deep baskets. One in the creek or a shallow channel keeps working."
+  :draw_current        => "Eels follow the current. Send more of it to a basket with a dam or a short cut, or try other gaps."
+  :let_go              => "Widen a basket's gaps, or leave a strong current with no basket in it."
+  :open_way            => "Many eels were still waiting for a current. Leave the water a way to the sea."
+  :widen_gaps          => "Your baskets held small eels. Gaps of 4 cm let them all through."
+  :mend_shallows       => "Falling water stranded eels. Look where on the map, and then dam that place off or cut a channel through it."
+}
+
+fn in_words(seasons: [Season]) -> Text {
+  require not seasons.is_empty()
+
+  names = seasons.map(season => season.name)
+  last = names.size - 1
+  if last == 0 { names[0] } else { "{names[..last].join(", ")} and {names[last]}" }
 }
 
 pub fn for_miss(run: Outcome, miss: Miss) -> Advice {
+  spec period = calendar.year(miss.year)
+  spec has_basket = any cell: Cell { run.world.plan.at(cell).basket is not none }
+  spec ends_shut = not run.world.water(period.end - 1).reaches_sea()
+  claim (result is :remove_dam(_)) == (miss.goal == :harvest and has_basket and ends_shut)
+
+  // The harm: no season is blamed if water reached the sea at any tick of it, or left out if not.
+  claim if result is :remove_dam(seasons) {
+    every tick in period.start..period.end {
+      seasons.has(calendar.season_at(tick)) == not run.world.water(tick).reaches_sea()
+    }
+  }
+
   year = run.years[miss.year]
   match miss.goal {
     :harvest => for_poor_catch(run, miss.year)

@@ -1,6 +1,8 @@
-import ./challenge { Challenge }
+import ./challenge { Challenge, Goal }
+import ./plan { Plan }
 import ./samples
-import ./site { Change }
+import ./site { Change, Crest, Gap }
+import ./wetland { Ground, Level }
 
 const dam: (Int, Int, Change) = (3, 5, :raise(2))
 
@@ -17,7 +19,7 @@ fn advise(challenge: Challenge, works: [(Int, Int, Change)]) -> Advice? {
 fn verdict(challenge: Challenge, works: [(Int, Int, Change)]) -> (Int, Int, Text)? {
   run = Outcome(samples.built(works), challenge)
   miss = try run.miss
-  (miss.year + 1, miss.goal.figure(run.years[miss.year]), for_miss(run, miss).text)
+  (miss.year + 1, miss.goal.figure(run.years[miss.year]), for_miss(run, miss).text())
 }
 
 fn blames_dams(seasons: Str) -> Text {
@@ -58,12 +60,61 @@ test "the same works win the big dry once the dam is removed" {
 }
 
 test "the dams aren't blamed with no basket, for too few breeders, or if the way opens again" {
-  expect verdict(:basket, [dam, (3, 3, :raise(2))]) == (1, 0, Advice.set_basket.text)
-  expect verdict(:flood, [dam, (3, 3, :set_basket(5))]) == (1, 22, Advice.let_go.text)
+  expect verdict(:basket, [dam, (3, 3, :raise(2))]) == (1, 0, Advice.set_basket.text())
+  expect verdict(:flood, [dam, (3, 3, :set_basket(5))]) == (1, 22, Advice.let_go.text())
   expect verdict(:generations, [(3, 5, :raise(3)), (3, 3, :set_basket(6))])
-    == (5, 18, Advice.draw_current.text)
+    == (5, 18, Advice.draw_current.text())
 }
 
 test "a creek that dries up by itself isn't blamed on dams" {
-  expect verdict(:flood, [(3, 3, :set_basket(4))]) == (1, 8, Advice.dig_deep.text)
+  expect verdict(:flood, [(3, 3, :set_basket(4))]) == (1, 8, Advice.dig_deep.text())
+}
+
+expect in_words([:spring]) == "spring"
+
+// Walks out from the lake over ground that's under water, without working out any current.
+fn has_way_to_sea(plan: Plan, level: Level) -> Bool {
+  var seen = Set<Cell>()
+  var reached: List<Cell> = [wetland.inlet]
+  while reached.pop() is some(cell) {
+    if seen.has(cell) or plan.at(cell).floor() >= level.height { continue }
+    if wetland.ground_at(cell) == :sea { return true }
+    seen.add(cell)
+    reached.append(grid.neighbors(cell))
+  }
+
+  false
+}
+
+fn place_in(ground: Ground, pick: u8) -> Cell {
+  cells =
+    List.filled_by(grid.cell_count, i => Cell(i)).filter(cell => wetland.ground_at(cell) == ground)
+  cells[Int(pick) % cells.size]
+}
+
+// Scattered works seldom shut the way, so each plan starts with a dam in the river.
+test "wherever dams stand, they're blamed for just the seasons with no way to the sea" (
+  river_dam: (u8, Crest),
+  creek_dam: (u8, Crest)?,
+  basket: (u8, Gap)?,
+  others: List<(Cell, Change)>,
+  challenge: Challenge,
+) {
+  var changes: List<(Cell, Change)> = [(place_in(:river, river_dam.0), :raise(river_dam.1))]
+  if creek_dam is some((pick, crest)) { changes.push((place_in(:creek, pick), :raise(crest))) }
+  if basket is some((pick, gap)) { changes.push((place_in(:creek, pick), :set_basket(gap))) }
+  plan = samples.scattered(changes + others)
+  run = Outcome(plan, challenge)
+
+  for year, weather in challenge.years() {
+    shut = Season.all.filter(season => not has_way_to_sea(plan, weather.level(season)))
+    for goal in Goal.all {
+      words = for_miss(run, Miss { year, goal }).text()
+      is_blamed = goal == :harvest and not plan.baskets().is_empty() and shut.has(:spring)
+      expect words.contains("dams stopped all the water") == is_blamed
+      if is_blamed {
+        expect Season.all.filter(season => words.contains(season.name)) == shut
+      }
+    }
+  }
 }

@@ -51,3 +51,8 @@ test "water fills all that it can reach, and none is made or lost" (
     expect (inflows[cell] - water.outflow(cell)).abs() <= 6 * 16
   }
 }
+
+test "nothing but a dam can stop the water" (changes: List<(Cell, Change)>, level: Level) {
+  plan = samples.scattered(changes.filter(((_, change)) => change is not :raise(_)))
+  expect Water(plan, level).reaches_sea()
+}

@@ -82,7 +82,7 @@ pub view Verdict(run: Outcome) {
   <section class="verdict" class.lost={run.miss is not none} role="status">
     if run.miss is some(miss) {
       <h3>{shortfall(run, miss)}</h3>
-      <p>{advice.for_miss(run, miss).text}</p>
+      <p>{advice.for_miss(run, miss).text()}</p>
     } else {
       <h3>"A steady catch, and eels to come."</h3>
       <p>
