@@ -35,6 +35,7 @@ These were decided here.
 - 150 eels enter in a year. If fewer than 30 large ones reach the sea, fewer enter in the next, down to half.
 - There are 40 work days, and removing something gives its days back.
 - The same works always get the same result.
+- A loss gets advice on the first goal that was missed. If that's a short catch, the plan has a basket, and the year ends with no way for water to get from the lake to the sea, the advice says that the dams stopped all the water and left eels waiting. It names each season of that year in which they did, and suggests removing a dam or cutting a way around it.
 
 ## What's proved
 
@@ -47,13 +48,16 @@ These hold for any plan and any weather, whenever the code returns. It isn't pro
 - **The map** (marks). The caught and stranded marks add up to those counts.
 - **Building** (site, plan). No plan is over its budget, and a change that's refused changes nothing.
 - **Winning** (challenge). A list of years' counts wins exactly when every year meets all three goals.
+- **Advice** (advice). The advice that dams stopped the water is chosen exactly when the catch was short, the plan has a basket, and no water is running as that year ends. Its seasons are exactly those of that year in which none ran.
 
 ## What's only tested
 
 - That water fills the right cells in each season, and that the currents neither make nor lose any.
 - That the draw is fair, so that eels really do divide as the water does.
 - That each season's eels are sent down, and that a lack of breeders shrinks the next year's.
-- Where the marks go, which eels are swept past, and which advice is given.
+- That water runs exactly when it has a way from the lake to the sea, and that only dams can shut that way.
+- Where the marks go, and which eels are swept past.
+- Which of the other advice is given, and how any advice is put into words.
 - That each challenge can be won.
 - All that the page draws and does, including drags, keys, touch, undo and saving. The tests read the canvas's colors, but not the numbers that are painted on it.
 

@@ -69,6 +69,11 @@ fn for_poor_catch(run: Outcome, year: Int) -> Advice {
   level = run.world.level(autumn)
   baskets = run.world.plan.baskets()
   if baskets.is_empty() { return :set_basket }
+
+  // Eels that a dam holds back go on once the way opens, but after spring that's too late to count.
+  shut = shut_seasons(run, year)
+  if shut.has(:spring) { return :remove_dam(shut) }
+
   in_current = baskets.filter(cell => run.world.water(autumn).percent(cell) > 0)
   if in_current.is_empty() {
     return if level == :drought { :dig_deep } else { :reach_water }
@@ -79,4 +84,11 @@ fn for_poor_catch(run: Outcome, year: Int) -> Advice {
   } else {
     :draw_current
   }
+}
+
+// The river never runs dry by itself, so only dams can shut the way to the sea.
+fn shut_seasons(run: Outcome, year: Int) -> List<Season> {
+  Season.all.filter(season => {
+    not run.world.water(calendar.season(year, season).start).reaches_sea()
+  })
 }
