@@ -12,7 +12,7 @@ pub type Journey {
   pub readonly entered: Int,
   pub readonly moves: List<Move>,
 }
-  claim @entered >= 0 and @moves.size >= 1
+  claim @entered >= 0 and @moves.size >= 1 and @entered + @moves.size <= Int.max_value()
   // Nothing more happens to an eel once it's caught, has escaped or is stranded.
   claim every i in 0..@moves.size - 1 { @moves[i].fate == :swimming }
 

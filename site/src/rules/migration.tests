@@ -35,7 +35,7 @@ test "the tally agrees with someone who counts each move as it's made" (
   tick: u8,
 ) {
   all = journeys(World(samples.scattered(changes), [weather]))
-  var entered = 0, caught = 0, escaped = 0, stranded = 0
+  var entered = 0, caught = 0, escaped = 0, stranded = 0, large_caught = 0, large_escaped = 0
   for one in all {
     for i, move in one.moves {
       if one.entered + i >= tick { break }
@@ -43,10 +43,13 @@ test "the tally agrees with someone who counts each move as it's made" (
       if move.fate == :caught { caught += 1 }
       if move.fate == :escaped { escaped += 1 }
       if move.fate == :stranded { stranded += 1 }
+      if move.fate == :caught and one.girth >= 5 { large_caught += 1 }
+      if move.fate == :escaped and one.girth >= 5 { large_escaped += 1 }
     }
   }
 
   tally = Tally(all, Period { start: 0, end: tick })
   expect (tally.entered, tally.caught(), tally.escaped()) == (entered, caught, escaped)
   expect (tally.stranded, tally.swimming) == (stranded, entered - caught - escaped - stranded)
+  expect (tally.large_caught, tally.large_escaped) == (large_caught, large_escaped)
 }

@@ -30,7 +30,32 @@ fn count_ended(journeys: [Journey], period: Period, fate: Fate, is_large: Bool) 
   journeys.count(one => ends_in(one, period, fate) and eel.is_large(one.girth) == is_large)
 }
 
+// Whether the eel made its last move in the period, and met this fate by it.
+pub spec fn meets(journey: Journey, fate: Fate, period: Period) -> Bool {
+  last = journey.moves.size - 1
+  journey.moves[last].fate == fate and period.start <= journey.entered + last < period.end
+}
+
+// Whether the eel has moved before this tick, and the latest of those moves left it swimming.
+pub spec fn swims_on(journey: Journey, tick: Int) -> Bool {
+  moves_made = min(tick - journey.entered, journey.moves.size)
+  moves_made > 0 and journey.moves[moves_made - 1].fate == :swimming
+}
+
+// What each figure means. It's written out from the eels' moves, without the helpers above.
+pub spec fn Tally.is_count_of(self, journeys: [Journey], period: Period) -> Bool {
+  @carried_over == journeys.count(one => swims_on(one, period.start))
+    and @entered == journeys.count(one => period.start <= one.entered < period.end)
+    and @large_caught == journeys.count(one => one.girth >= 5 and meets(one, :caught, period))
+    and @small_caught == journeys.count(one => one.girth < 5 and meets(one, :caught, period))
+    and @large_escaped == journeys.count(one => one.girth >= 5 and meets(one, :escaped, period))
+    and @small_escaped == journeys.count(one => one.girth < 5 and meets(one, :escaped, period))
+    and @stranded == journeys.count(one => meets(one, :stranded, period))
+    and @swimming == journeys.count(one => swims_on(one, period.end))
+}
+
 pub fn Tally.new(journeys: [Journey], period: Period) -> Tally {
+  claim result.is_count_of(journeys, period)
   claim result.carried_over + result.entered
     == result.caught() + result.escaped() + result.stranded + result.swimming
 
@@ -71,5 +96,7 @@ pub proof fn periods_add_up(journeys: [Journey], earlier: Period, later: Period,
   claim whole.entered == first.entered + second.entered
   claim whole.caught() == first.caught() + second.caught()
   claim whole.escaped() == first.escaped() + second.escaped()
+  claim whole.large_caught == first.large_caught + second.large_caught
+  claim whole.large_escaped == first.large_escaped + second.large_escaped
   claim whole.stranded == first.stranded + second.stranded
 }
