@@ -52,6 +52,9 @@ pub fn are_touching(a: Cell, b: Cell) -> Bool {
 
 pub fn neighbors(cell: Cell) -> List<Cell> {
   claim every other in result { are_touching(cell, other) }
+  claim every other: Cell {
+    if are_touching(cell, other) { result.has(other) }
+  }
 
   var found = List<Cell>()
   for side in 0..6 {

@@ -20,7 +20,32 @@ pub type Water { depths: List<Height>, currents: List<List<Current>> }
     }
   }
 
+// Whether the water has nowhere left to spread, from the lake, the sea or any wet cell.
+pub spec fn is_settled(depths: [Height], plan: Plan, level: Level) -> Bool {
+  depths.size == cell_count and every cell: Cell {
+    if depths[cell] == 0 and plan.at(cell).floor() < level.height {
+      wetland.ground_at(cell) is not (:lake | :sea)
+        and every other: Cell { depths[other] == 0 or not grid.are_touching(other, cell) }
+    }
+  }
+}
+
+// Whether the water couldn't settle without covering this cell. That leaves out low ground that's
+// cut off from both the lake and the sea.
+pub spec fn is_reachable(cell: Cell, plan: Plan, level: Level) -> Bool {
+  every depths: List<Height> {
+    if is_settled(depths, plan, level) { depths[cell] > 0 }
+  }
+}
+
+// Water stands at its level over all the lower ground that it can reach, and nowhere else.
+pub spec fn due_depth(cell: Cell, plan: Plan, level: Level) -> Int {
+  if is_reachable(cell, plan, level) { level.height - plan.at(cell).floor() } else { 0 }
+}
+
 pub fn Water.new(plan: Plan, level: Level) -> Water {
+  claim every cell: Cell { result.depth(cell) == due_depth(cell, plan, level) }
+  claim every cell: Cell { result.is_wet(cell) == is_reachable(cell, plan, level) }
   claim every cell: Cell {
     if result.is_wet(cell) { plan.at(cell).floor() < level.height }
   }
@@ -54,6 +79,8 @@ pub fn Water.percent(self, cell: Cell) -> Int {
 // Spreads water from the lake and the sea over all the lower ground that it can reach.
 fn fill(plan: Plan, level: Level) -> List<Height> {
   claim result.size == cell_count
+  claim is_settled(result, plan, level)
+  claim every cell: Cell { (result[cell] > 0) == is_reachable(cell, plan, level) }
   claim every cell: Cell {
     result[cell] == 0 or result[cell] == level.height - plan.at(cell).floor()
   }
@@ -61,10 +88,31 @@ fn fill(plan: Plan, level: Level) -> List<Height> {
   var depths = List.filled(cell_count, Height(0))
   var reached = List<Cell>()
   for cell in 0..cell_count {
+    invariant every one in reached { wetland.ground_at(one) is :lake | :sea }
+    invariant every one in 0..cell {
+      if wetland.ground_at(one) is :lake | :sea { reached.has(one) }
+    }
+
     if wetland.ground_at(cell) is :lake | :sea { reached.push(cell) }
   }
 
   while reached.pop() is some(cell) {
+    invariant depths.size == cell_count
+    invariant every one: Cell {
+      if depths[one] > 0 { is_reachable(one, plan, level) }
+    }
+
+    invariant every one in reached {
+      if plan.at(one).floor() < level.height { is_reachable(one, plan, level) }
+    }
+
+    invariant every one: Cell {
+      if depths[one] == 0 and plan.at(one).floor() < level.height and not reached.has(one) {
+        wetland.ground_at(one) is not (:lake | :sea)
+          and every other: Cell { depths[other] == 0 or not grid.are_touching(other, one) }
+      }
+    }
+
     depth = level.height - plan.at(cell).floor()
     if depth <= 0 or depths[cell] > 0 { continue }
     depths[cell] = depth

@@ -24,6 +24,14 @@ test "a channel stays dry until it's joined to water, and a short cut takes most
   expect Water(through, :drought).share(middle) > 0.7
 }
 
+test "a stretch of river that's dammed at both ends is dry, until the water tops a dam" {
+  plan = samples.built([(3, 5, :raise(2)), (10, 5, :raise(3))])
+  expect wet_levels(plan, cell_at(6, 10)) == [:high, :flood]
+
+  // The sea fills the river below the lower dam.
+  expect wet_levels(plan, cell_at(11, 5)) == [:drought, :low, :high, :flood]
+}
+
 test "a dam turns the whole river into the creek, until the water tops it" {
   plan = samples.built([(3, 5, :raise(2))])
   expect not Water(plan, :drought).reaches_sea()
