@@ -24,6 +24,8 @@ pub table Weather | label: Str | summer_level: Level | autumn_level: Level | win
 }
 
 pub fn Weather.level(self, season: Season) -> Level {
+  claim result == [@summer_level, @autumn_level, @winter_level, @spring_level][Int(season)]
+
   match season {
     :summer => @summer_level
     :autumn => @autumn_level
@@ -35,11 +37,23 @@ pub fn Weather.level(self, season: Season) -> Level {
 // The ticks from `start` up to, but not including, `end`.
 pub data Period { start: Int, end: Int } where 0 <= start <= end
 
+// Seasons are all as long as each other, and come in order, four to a year.
+pub spec fn is_in_season(tick: Int, year_index: Int, which: Season) -> Bool {
+  seasons_before = 4 * year_index + Int(which)
+  seasons_before * season_ticks <= tick < (seasons_before + 1) * season_ticks
+}
+
 pub fn year(index: Int) -> Period {
+  claim result.start == season(index, :summer).start and result.end == season(index, :spring).end
+
   Period { start: index * year_ticks, end: (index + 1) * year_ticks }
 }
 
 pub fn season(year_index: Int, which: Season) -> Period {
+  claim every tick: Int {
+    (result.start <= tick < result.end) == is_in_season(tick, year_index, which)
+  }
+
   start = year_index * year_ticks + Int(which) * season_ticks
   Period { start, end: start + season_ticks }
 }
