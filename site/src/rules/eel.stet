@@ -63,11 +63,15 @@ pub spec fn is_lawful(world: World, girth: Girth, from: Cell, tick: Int, move: M
     and water.is_wet(from)
     and water.is_wet(move.to)
     and water.currents_from(from).any(current => current.to == move.to)
+  origin = world.plan.at(from)
+  may_stay = not water.is_wet(from)
+    or water.currents_from(from).is_empty()
+    or (origin.ground == :marsh and origin.stonework == :untouched)
   is_too_thick = site.basket is some(gap) and girth > gap
   goes_over = world.level(tick) == :flood and site.floor() == 0
   is_at_sea = wetland.ground_at(move.to) == :sea
 
-  (move.to == from or follows_current)
+  ((move.to == from and may_stay) or follows_current)
     and (move.fate == :stranded) == (not water.is_wet(from))
     and (move.fate == :escaped) == (water.is_wet(from) and is_at_sea)
     and (move.fate == :caught)

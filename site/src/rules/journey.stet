@@ -3,6 +3,7 @@
 import random { Rng }
 import ./eel { Fate, Girth, Move }
 import ./grid { Cell }
+import ./water
 import ./wetland { inlet }
 import ./world { World }
 
@@ -35,6 +36,11 @@ pub fn Journey.new(world: World, girth: Girth, entered: Int, edit rng: Rng) -> J
     world.plan.at(result.last_cell()).basket is some(gap) and gap < girth
   }
 
+  // Nor is one ever stranded in a place that the season's water can reach.
+  claim if result.fate() == :stranded {
+    not water.is_reachable(result.last_cell(), world.plan, world.level(result.end() - 1))
+  }
+
   var latest = eel.next_move(world, girth, inlet, entered, edit rng)
   var moves: List<Move> = [latest]
   while latest.fate == :swimming and entered + moves.size < world.end() {
@@ -47,6 +53,8 @@ pub fn Journey.new(world: World, girth: Girth, entered: Int, edit rng: Rng) -> J
     moves.push(latest)
   }
 
+  spec last = moves.size - 1
+  prove eel.is_lawful(world, girth, start_of(moves, last), entered + last, latest)
   Journey { girth, entered, moves }
 }
 

@@ -48,3 +48,29 @@ test "a flood goes over a basket in a deep channel, but not one in the creek" {
   expect journeys(deep, 100, entered: autumn).all(journey => journey.fate() == :escaped)
   expect journeys(shallow, 100, entered: autumn).any(journey => journey.fate() == :caught)
 }
+
+// Of the moves that began in this kind of ground, the part that went nowhere.
+fn part_stayed(world: World, ground: wetland.Ground) -> F64 {
+  var moves = 0, stays = 0
+  for journey in journeys(world, 1000) {
+    for i, move in journey.moves {
+      from = journey.cell_before(i)
+      if wetland.ground_at(from) != ground { continue }
+      moves += 1
+      if move.to == from { stays += 1 }
+    }
+  }
+
+  F64(stays) / F64(moves)
+}
+
+test "in a current, eels linger for three ticks in four among reeds, and never elsewhere" {
+  world = World(Plan(), [:flood])
+  expect (part_stayed(world, :marsh) - 0.75).abs() < 0.02
+  expect part_stayed(world, :river) == 0.0 and part_stayed(world, :creek) == 0.0
+}
+
+test "a channel through the marsh has no reeds to linger in" {
+  world = World(samples.built([(7, 2, :cut(0))]), [:gentle])
+  expect part_stayed(world, :marsh) == 0.0
+}

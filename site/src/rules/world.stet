@@ -1,12 +1,18 @@
 // All that an eel can meet: what's been built, and the water at each tick of a run of years.
 import ./calendar { Season, Weather, year_ticks }
+import ./grid { Cell }
 import ./plan { Plan }
-import ./water { Water }
+import ./water { Water, is_reachable }
 import ./wetland { Level }
 
 pub type World { pub readonly plan: Plan, pub readonly years: List<Weather>, waters: List<Water> }
   claim @waters.size == Level.all.size
   claim every level: Level { @waters[Int(level)] == Water(@plan, level) }
+  claim every level: Level {
+    every cell: Cell {
+      @waters[Int(level)].is_wet(cell) == is_reachable(cell, @plan, level)
+    }
+  }
 
 pub fn World.new(plan: Plan, years: [Weather]) -> World {
   claim result.plan == plan and result.years == years
@@ -28,6 +34,9 @@ pub fn World.level(self, tick: Int) -> Level {
 
 pub fn World.water(self, tick: Int) -> read Water {
   claim result == Water(@plan, @level(tick))
+  claim every cell: Cell {
+    result.is_wet(cell) == is_reachable(cell, @plan, @level(tick))
+  }
 
   @waters[Int(@level(tick))]
 }
