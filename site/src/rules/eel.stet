@@ -78,8 +78,42 @@ pub spec fn is_lawful(world: World, girth: Girth, from: Cell, tick: Int, move: M
       == (water.is_wet(from) and not is_at_sea and is_too_thick and not goes_over)
 }
 
+// The number that a generator gives next, and the generator that's left. Only claims use this.
+fn roll(take rng: Rng, sides: Int) -> (Int, Rng) {
+  number = rng.below(sides)
+  (number, rng)
+}
+
+// Whether `to` is where the eel's luck takes it, and that luck is used up, from `before` to
+// `after`. Reeds hold it on three rolls out of four. Otherwise it draws one of all the tickets, and
+// follows the current that has it.
+pub spec fn is_drawn(
+  world: World,
+  from: Cell,
+  tick: Int,
+  to: Cell,
+  before: Rng,
+  after: Rng,
+) -> Bool {
+  water = world.water(tick)
+  currents = water.currents_from(from)
+  if currents.is_empty() { return to == from and after == before }
+
+  site = world.plan.at(from)
+  is_in_reeds = site.ground == :marsh and site.stonework == :untouched
+  (delay, luck) = if is_in_reeds { roll(before, 4) } else { (0, before) }
+  if delay > 0 { return to == from and after == luck }
+
+  (ticket, luck_left) = roll(luck, water.outflow(from))
+  after == luck_left and any i, current in currents {
+    first_ticket = currents[..i].sum(earlier => Int(earlier.strength))
+    current.to == to and first_ticket <= ticket < first_ticket + current.strength
+  }
+}
+
 pub fn next_move(world: World, girth: Girth, from: Cell, tick: Int, edit rng: Rng) -> Move {
   claim is_lawful(world, girth, from, tick, result)
+  claim is_drawn(world, from, tick, result.to, old rng, rng)
 
   if not world.water(tick).is_wet(from) { return Move { to: from, fate: :stranded } }
   to = swim(world, from, tick, edit rng)

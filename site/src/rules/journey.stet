@@ -12,7 +12,10 @@ pub type Journey {
   pub readonly girth: Girth,
   pub readonly entered: Int,
   pub readonly moves: List<Move>,
+  // The eel's generator before each move, and after the last.
+  luck: ProofOnly<List<Rng>>,
 }
+  claim @luck.size == @moves.size + 1
   claim @entered >= 0 and @moves.size >= 1 and @entered + @moves.size <= Int.max_value()
   // Nothing more happens to an eel once it's caught, has escaped or is stranded.
   claim every i in 0..@moves.size - 1 { @moves[i].fate == :swimming }
@@ -23,6 +26,7 @@ pub spec fn Journey.is_lawful(self, world: World) -> Bool {
     and (@fate() != :swimming or @end() == world.end())
     and every i in 0..@moves.size {
       eel.is_lawful(world, @girth, @cell_before(i), @entered + i, @moves[i])
+        and eel.is_drawn(world, @cell_before(i), @entered + i, @moves[i].to, @luck[i], @luck[i + 1])
     }
 }
 
@@ -41,7 +45,9 @@ pub fn Journey.new(world: World, girth: Girth, entered: Int, edit rng: Rng) -> J
     not water.is_reachable(result.last_cell(), world.plan, world.level(result.end() - 1))
   }
 
+  spec var luck: List<Rng> = [rng]
   var latest = eel.next_move(world, girth, inlet, entered, edit rng)
+  spec luck = luck + [rng]
   var moves: List<Move> = [latest]
   while latest.fate == :swimming and entered + moves.size < world.end() {
     invariant moves.last() == latest and entered + moves.size <= world.end()
@@ -49,13 +55,19 @@ pub fn Journey.new(world: World, girth: Girth, entered: Int, edit rng: Rng) -> J
       eel.is_lawful(world, girth, start_of(moves, i), entered + i, moves[i])
     }
 
+    invariant luck.size == moves.size + 1 and luck[moves.size] == rng
+    invariant every i in 0..moves.size {
+      eel.is_drawn(world, start_of(moves, i), entered + i, moves[i].to, luck[i], luck[i + 1])
+    }
+
     latest = eel.next_move(world, girth, latest.to, entered + moves.size, edit rng)
     moves.push(latest)
+    spec luck = luck + [rng]
   }
 
   spec last = moves.size - 1
   prove eel.is_lawful(world, girth, start_of(moves, last), entered + last, latest)
-  Journey { girth, entered, moves }
+  Journey { girth, entered, moves, luck: proof_only(luck) }
 }
 
 fn start_of(moves: [Move], index: Int) -> Cell {

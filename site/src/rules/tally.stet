@@ -83,6 +83,9 @@ pub proof fn each_eel_is_counted_once(journeys: [Journey], so_far: Period) {
   claim tally.escaped() == journeys.count(one => one.fate_at(so_far.end) == :escaped)
   claim tally.stranded == journeys.count(one => one.fate_at(so_far.end) == :stranded)
   claim tally.swimming == journeys.count(one => one.fate_at(so_far.end) == :swimming)
+
+  // No eel has entered before the first tick, so none is carried over.
+  prove every one in journeys { not swims_on(one, so_far.start) }
 }
 
 // No eel is lost or counted again where one season or year meets the next.

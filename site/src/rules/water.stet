@@ -62,6 +62,8 @@ pub fn Water.is_wet(self, cell: Cell) -> Bool { @depths[cell] > 0 }
 pub fn Water.currents_from(self, cell: Cell) -> [Current] { @currents[cell] }
 
 pub fn Water.outflow(self, cell: Cell) -> Int {
+  claim result == @currents_from(cell).sum(current => Int(current.strength))
+
   @currents[cell].sum(current => Int(current.strength))
 }
 
