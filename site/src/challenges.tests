@@ -1,5 +1,7 @@
 import test_tabs { css, wait }
 import ./player { build_blockade, days_left, open_game, run_to_end }
+import ./rules/outcome { Outcome }
+import ./rules/samples
 
 with test_tabs
 
@@ -25,6 +27,36 @@ test "taking every large eel loses, and halves the next year's eels" {
   expect tab.texts(css("tbody tr")) == ["1 150 75 25 0 50 0 0", "2 75 38 12 0 25 0 0"]
   expect tab.texts(css("tbody mark")) == ["25", "0", "12", "0"]
   expect tab.count(css(".won")) == 0
+}
+
+test "each of a year's figures is in its own column, and waste adds small eels to stranded ones" {
+  run = Outcome(samples.built([(3, 3, :set_basket(3))]), :marsh)
+  tab = open_game()
+  tab.click("5. High and dry")
+  tab.type("Gap width", "3")
+  player.click_cell(tab, 3, 3)
+  run_to_end(tab)
+
+  columns: List<(Text, List<Int>)> = [
+    ("Year", [1, 2, 3]),
+    ("Entered", run.years.map(year => year.entered)),
+    ("Large caught", run.years.map(year => year.large_caught)),
+    ("Small caught", run.years.map(year => year.small_caught)),
+    ("Large escaped", run.years.map(year => year.large_escaped)),
+    ("Small escaped", run.years.map(year => year.small_escaped)),
+    ("Stranded", run.years.map(year => year.stranded)),
+    ("Swimming", run.years.map(year => year.swimming)),
+  ]
+  for i, (heading, figures) in columns {
+    // No two columns are alike in this run, so a swap would show.
+    expect columns.count(other => other.1 == figures) == 1
+    expect tab.texts(css(".report tr > :nth-child({i + 1})"))
+      == [heading] + figures.map(figure => "{figure}")
+  }
+
+  expect tab.texts(css(".verdict h3")) == ["Year 1 wasted 8 eels."]
+  expect tab.texts(css("tbody mark")) == ["5", "3", "10", "1", "14", "1"]
+  expect tab.texts(css(".brief .sr-only")) == ["Met:", "Met:", "Missed:"]
 }
 
 test "a dam that stops the water in a drought is named as the reason for the loss" {

@@ -38,7 +38,18 @@ pub fn Goal.figure(self, tally: Tally) -> Int {
   }
 }
 
+// What each goal asks for, written out without the helpers that the code uses.
+pub spec fn Challenge.accepts(self, goal: Goal, year: Tally) -> Bool {
+  match goal {
+    :harvest => year.large_caught >= @least_catch
+    :breeders => year.large_escaped >= 30
+    :waste => year.small_caught + year.stranded <= @most_wasted
+  }
+}
+
 pub fn Challenge.is_met(self, goal: Goal, year: Tally) -> Bool {
+  claim result == @accepts(goal, year)
+
   match goal {
     :harvest => goal.figure(year) >= @least_catch
     :breeders => goal.figure(year) >= breeders_needed
@@ -48,12 +59,27 @@ pub fn Challenge.is_met(self, goal: Goal, year: Tally) -> Bool {
 
 pub data Miss { year: Int, goal: Goal }
 
+pub spec fn Miss.comes_after(self, year: Int, goal: Goal) -> Bool {
+  year < @year or (year == @year and Int(goal) < Int(@goal))
+}
+
 // A catch has to be steady, so a good year never makes up for a bad one.
 pub fn Challenge.first_miss(self, years: [Tally]) -> Miss? {
   claim (result is none) == every year in years {
     year.large_caught >= @least_catch
       and year.large_escaped >= 30
       and year.small_caught + year.stranded <= @most_wasted
+  }
+
+  // The miss is a real one, and nothing was missed in an earlier year or by an earlier goal.
+  claim if result is some(miss) {
+    0 <= miss.year < years.size and not @accepts(miss.goal, years[miss.year])
+  }
+
+  claim every year, tally in years {
+    every goal: Goal {
+      @accepts(goal, tally) or (result is some(miss) and not miss.comes_after(year, goal))
+    }
   }
 
   for year, tally in years {

@@ -26,6 +26,9 @@ pub var ticks_seen = 0
 // Whether the map and the count cover all the years so far, or just one season.
 pub var shows_all_years = false
 
+// The goals, the timeline and the record of wins go by the chosen challenge, and not by the run's.
+tested claim if @run is some(run) { run.challenge == progress.current }
+
 pub live is_building = @run is none
 live end = @run?.world.end() else 0
 live ticks_done = @time.floor().to_int_clamped(0, @end)
