@@ -22,6 +22,8 @@ pub type Journey {
 
 // Every move keeps the rules, and an eel is only left swimming when the years have run out.
 pub spec fn Journey.is_lawful(self, world: World) -> Bool {
+  opaque
+
   @end() <= world.end() <= Int.max_value()
     and (@fate() != :swimming or @end() == world.end())
     and every i in 0..@moves.size {

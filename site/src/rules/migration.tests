@@ -16,6 +16,12 @@ test "left alone in a gentle year, none of the 150 eels is caught or stranded" {
   expect tally.escaped() + tally.swimming == 150
 }
 
+test "each season gets its own share of the year's eels" {
+  all = journeys(World(Plan(), [:gentle]))
+  expect Season.all.map(season => Tally(all, calendar.season(0, season)).entered)
+    == [30, 72, 30, 18]
+}
+
 test "each centimeter of gap lets a sixth of the eels go" {
   fine = Tally(blockade(2), calendar.year(0))
   expect (fine.large_caught, fine.small_caught, fine.escaped(), fine.wasted()) == (75, 50, 25, 50)

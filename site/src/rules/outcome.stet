@@ -17,6 +17,7 @@ pub type Outcome {
 }
   claim @world.years == @challenge.years() and @years.size == @world.years.size
   claim every one in @journeys { one.is_lawful(@world) }
+  claim every year in 0..@years.size { migration.is_stocked(@journeys, year) }
   // Each row of the table is the count of its own year.
   claim every year, row in @years { row.is_count_of(@journeys, calendar.year(year)) }
   // A win means that the eels met every goal in every year, and a loss names the first one missed.
