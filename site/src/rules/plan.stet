@@ -7,6 +7,7 @@ pub const work_days = 40
 
 pub type Plan { sites: List<Site> }
   claim @sites.size == cell_count
+  claim every cell: Cell { @sites[cell].ground == wetland.ground_at(cell) }
   claim every one in @sites { one.is_sound() }
   claim @sites.sum(one => one.cost()) <= work_days
 
@@ -26,6 +27,10 @@ pub fn Plan.days_left(self) -> Int {
 }
 
 pub fn Plan.apply(edit self, cell: Cell, change: Change) fails Refusal {
+  spec site = (old self).at(cell)
+  claim succeeds
+    == (site.after(change) returns built and built.cost() - site.cost() <= (old self).days_left())
+  claim if succeeds { @at(cell) == site.after(change) }
   claim if fails { identical(self, old self) }
   claim every other: Cell { other == cell or @at(other) == (old self).at(other) }
 

@@ -69,6 +69,15 @@ pub fn Site.is_sound(self) -> Bool {
 pub fn Site.after(self, change: Change) -> Site fails Refusal {
   claim if succeeds { result.ground == @ground }
   claim if succeeds and @is_sound() { result.is_sound() }
+  claim if succeeds {
+    match change {
+      :cut(bed) => result.floor() == bed and result.basket == @basket
+      :raise(crest) => result.floor() == crest
+      :set_basket(gap) => result.basket == gap and result.floor() == @floor()
+      :clear => result.basket is none
+        and result.floor() == (if @basket is none { @ground.height } else { @floor() })
+    }
+  }
 
   if change != :clear and @ground is :lake | :sea { fail Refusal.open_water }
   match change {
