@@ -31,7 +31,7 @@ These were decided here.
 - Eels are 2 to 7 cm thick, and large from 5 cm. One that's exactly as thick as a gap slips through.
 - Eels wait in still water and linger among reeds. One is stranded if the place that it's in goes dry.
 - A basket sits in the creek or a channel, and never in the river. A flood goes over every dam, and over a basket in a deep channel.
-- An eel is *swept past* if it escapes without meeting a working basket, and a flood took it over a basket, a dam or the flats. That's a mark on the map, and not a fifth count.
+- An eel is *swept past* if it escapes without meeting a working basket, and a flood took it over a basket, a dam or the flats. That's a mark on the map, and not a fifth count. The mark goes on the first such basket, or else the first dam, or else the first flat.
 - 150 eels enter in a year. If fewer than 30 large ones reach the sea, fewer enter in the next, down to half.
 - There are 40 work days, and removing something gives its days back.
 - The same works always get the same result.

@@ -3,15 +3,24 @@ import ./calendar { Period }
 import ./eel { Fate }
 import ./grid { Cell, cell_count }
 import ./journey { Journey }
-import ./tally { Tally }
+import ./tally { Tally, meets }
 import ./world { World }
 
 // Each list has a number of eels for each cell. Those that were swept past go on to escape.
 pub data Marks { caught: List<Int>, stranded: List<Int>, swept: List<Int> }
 
+pub spec fn ended_at(cell: Cell, journeys: [Journey], period: Period, fate: Fate) -> Int {
+  journeys.count(one => meets(one, fate, period) and one.moves[one.moves.size - 1].to == cell)
+}
+
 pub fn Marks.new(world: World, journeys: [Journey], period: Period) -> Marks {
   claim result.caught.sum() == Tally(journeys, period).caught()
   claim result.stranded.sum() == Tally(journeys, period).stranded
+  claim result.caught.size == cell_count and result.stranded.size == cell_count
+  claim every cell: Cell {
+    result.caught[cell] == ended_at(cell, journeys, period, :caught)
+      and result.stranded[cell] == ended_at(cell, journeys, period, :stranded)
+  }
 
   Marks {
     caught: endings(journeys, period, :caught),
@@ -22,6 +31,8 @@ pub fn Marks.new(world: World, journeys: [Journey], period: Period) -> Marks {
 
 fn endings(journeys: [Journey], period: Period, fate: Fate) -> List<Int> {
   claim result.sum() == journeys.count(one => tally.ends_in(one, period, fate))
+  claim result.size == cell_count
+  claim every cell: Cell { result[cell] == ended_at(cell, journeys, period, fate) }
 
   var counts = List.filled(cell_count, 0)
   for one in journeys {

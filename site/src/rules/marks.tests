@@ -2,7 +2,7 @@ import ./calendar { Weather }
 import ./grid { cell_at }
 import ./migration
 import ./samples
-import ./site { Change }
+import ./site { Change, Crest, Gap, Site }
 import ./wetland
 
 fn marks(
@@ -48,4 +48,50 @@ test "a sweep is shown in the season of its flood, even if the eel gets to sea l
     season => marks([], :stormy, period: calendar.season(0, season)).swept.sum()
   )
   expect swept.map(count => count > 0) == [false, true, false, false]
+}
+
+// The README's rule for who is swept past, where and when, followed word by word.
+fn plain_sweeps(world: World, journeys: [Journey], period: Period) -> List<Int> {
+  var counts = List.filled(cell_count, 0)
+  for one in journeys.filter(one => one.fate() == :escaped) {
+    visits = List.filled_by(one.moves.size, i => {
+      (cell, tick) = (one.moves[i].to, one.entered + i)
+      Visit { cell, tick, site: world.plan.at(cell), is_flood: world.level(tick) == :flood }
+    })
+
+    at_baskets = visits.filter(visit => visit.site.basket is not none)
+    if not at_baskets.all(visit => visit.is_flood and visit.site.stonework == :channel(0)) {
+      continue
+    }
+
+    in_flood = visits.filter(visit => visit.is_flood)
+    at_dams = in_flood.filter(visit => visit.site.stonework is :dam(_))
+    on_flats = in_flood.filter(visit => visit.site == Site { ground: :flat })
+    first = (at_baskets + at_dams + on_flats).first() else continue
+    if period.start <= first.tick < period.end { counts[first.cell] += 1 }
+  }
+
+  counts
+}
+
+data Visit { cell: Cell, tick: Int, site: Site, is_flood: Bool }
+
+// Each plan starts with a dam and a deep basket on one route, so that some eels cross both.
+test "the swept marks agree with a plain reading of the rule" (
+  crest: Crest,
+  gap: Gap,
+  others: List<(Cell, Change)>,
+  is_stormy: Bool,
+) {
+  works: List<(Cell, Change)> = [
+    (cell_at(3, 3), :raise(crest)),
+    (cell_at(9, 3), :cut(0)),
+    (cell_at(9, 3), :set_basket(gap)),
+  ]
+  world = World(samples.scattered(works + others), [if is_stormy { :stormy } else { :flood }])
+  journeys = migration.journeys(world)
+  for season in calendar.Season.all {
+    period = calendar.season(0, season)
+    expect Marks(world, journeys, period).swept == plain_sweeps(world, journeys, period)
+  }
 }
