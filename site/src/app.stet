@@ -2,6 +2,7 @@ import widgets/shortcuts { Command }
 import widgets/tabs
 import widgets/toasts
 import widgets/tooltips
+import ./picture/brush { CanvasLettering, Lettering }
 import ./state/cursor
 import ./state/playback
 import ./state/workshop
@@ -15,6 +16,8 @@ import ./views/map { WetlandMap }
 import ./views/report { Report }
 import ./views/timeline { Timeline }
 import ./views/tools { Tools }
+
+with Lettering = CanvasLettering {}
 
 type Shortcut = undo | redo | cancel
 

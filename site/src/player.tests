@@ -1,9 +1,11 @@
 // What a player does and sees, for the page tests to share.
 import test_tabs { BrowserTab, TestColor, css, open_tab }
 
-// The map is 1032 units wide. Its cells are 48 apart, and its rows 42.
+fn pixels_per_unit(tab: BrowserTab) -> F64 { tab.bounding_box(css("canvas")).width / 1032.0 }
+
+// The map's cells are 48 units apart, and its rows 42.
 fn pixel(tab: BrowserTab, column: Int, row: Int, lift: Int = 0) -> (F64, F64) {
-  scale = tab.bounding_box(css("canvas")).width / 1032.0
+  scale = pixels_per_unit(tab)
   (F64(24 + 48 * column + 24 * (row % 2)) * scale, F64(27 + 42 * row - lift) * scale)
 }
 
@@ -29,7 +31,29 @@ pub fn has_large_eel(tab: BrowserTab, column: Int, row: Int) -> Bool {
 
 // Goes by the color just above where the pin's number would be.
 pub fn pin_at(tab: BrowserTab, column: Int, row: Int, lift: Int = 0) -> Text {
-  seen = color(tab, column, row, lift: lift + 8)
+  pin_kind(color(tab, column, row, lift: lift + 8))
+}
+
+// The point is in the map's units.
+pub fn pin_under(tab: BrowserTab, x: F64, y: F64) -> Text {
+  scale = pixels_per_unit(tab)
+  pin_kind(tab.color_at(css("canvas"), x * scale, y * scale))
+}
+
+// How many units the ink spans across the middle of a pin, staying clear of its rim.
+pub fn ink_width(tab: BrowserTab, column: Int, row: Int, lift: Int) -> Int {
+  (x, y) = pixel(tab, column, row, lift: lift)
+  scale = pixels_per_unit(tab)
+  inked = List.filled_by(19, i => i - 9).filter(right => {
+    [-2.0, 0.0, 2.0, 4.0].any(
+      down => tab.color_at(css("canvas"), x + F64(right) * scale, y + down * scale).r < 150
+    )
+  })
+
+  if inked.is_empty() { 0 } else { inked[inked.size - 1] - inked[0] + 1 }
+}
+
+fn pin_kind(seen: TestColor) -> Text {
   match (seen.r, seen.g, seen.b) {
     (242, 190, 92) => "caught"
     (255, 138, 112) => "stranded"
@@ -73,6 +97,15 @@ pub fn build_blockade(tab: BrowserTab, gap: Int) {
   click_cell(tab, 3, 3)
   tab.click("Dam")
   click_cell(tab, 3, 5)
+}
+
+pub fn build_deep_basket(tab: BrowserTab, column: Int, row: Int) {
+  tab.click("Channel")
+  tab.click("Deep")
+  click_cell(tab, column, row)
+  tab.click("Basket")
+  tab.type("Gap width", "4")
+  click_cell(tab, column, row)
 }
 
 pub fn run_to_end(tab: BrowserTab) {

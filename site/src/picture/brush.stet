@@ -81,10 +81,21 @@ pub fn stone(pen: Pen, at: Point, radius: F64, lightness: F64, seed: Int) {
   fill(pen, "hsl(30 6% {lightness + 12.0 * noise(seed, 20)}%)")
 }
 
+// A canvas can't be asked what's written on it, so its words go through a port for tests to read.
+pub port Lettering {
+  write(pen: Pen, text: Str, at: Point)
+}
+
+pub data CanvasLettering {}
+
+pub CanvasLettering is Lettering {
+  fn write(self, pen: Pen, text: Str, at: Point) { pen.fill_text(text, at.x, at.y + 1.0) }
+}
+
 pub fn write(pen: Pen, text: Str, at: Point, font: Str, color: Str) {
   pen.font = font
   pen.text_align = :center
   pen.text_baseline = :middle
   pen.fill_style = color
-  pen.fill_text(text, at.x, at.y + 1.0)
+  Lettering.write(pen, text, at)
 }

@@ -1,0 +1,119 @@
+import test_tabs { BrowserTab, wait }
+import ./picture/brush { Lettering, Pen }
+import ./picture/geometry { Point }
+import ./player { build_blockade, open_game, run_to_end }
+import ./rules/calendar { Period, Season }
+import ./rules/grid
+import ./rules/marks { Marks }
+import ./rules/outcome { Outcome }
+import ./rules/samples
+
+with test_tabs
+
+// This paints no letters, so a pin's own color shows where its number would be.
+type BlankLettering {}
+
+BlankLettering is Lettering {
+  fn write(self, _pen: Pen, _text: Str, _at: Point) {}
+}
+
+data Reading { column: Int, row: Int, kind: Text, number: Text }
+
+// What the frames are writing now, and where. Each frame writes it all again.
+fn writing() -> List<(Text, Point)> {
+  // The place names are only written in the first frame at each water level.
+  wait(500ms)
+  earlier = Lettering.write.calls.size
+  wait(250ms)
+  var written = List<(Text, Point)>()
+  for call in Lettering.write.calls[earlier..] {
+    words = (call.args.text, call.args.at)
+    if not written.has(words) { written.push(words) }
+  }
+
+  written
+}
+
+// A pin belongs to the nearest cell whose center is straight above or below it.
+fn read_pins(tab: BrowserTab) -> List<Reading> {
+  writing().map(((number, at)) => {
+    hex = List
+        .filled_by(grid.cell_count, cell => grid.hex_of(cell))
+        .filter(hex => geometry.hex_center(hex).x == at.x)
+        .min_by(hex => (geometry.hex_center(hex).y - at.y).abs())
+      else panic("a number isn't in line with any cell")
+    Reading { column: hex.column, row: hex.row, kind: player.pin_under(tab, at.x, at.y), number }
+  })
+}
+
+fn pins_due(run: Outcome, period: Period) -> List<Reading> {
+  marks = Marks(run.world, run.journeys, period)
+  var due = List<Reading>()
+  for cell in 0..grid.cell_count {
+    hex = grid.hex_of(cell)
+    counts = [
+      ("caught", marks.caught[cell]),
+      ("stranded", marks.stranded[cell]),
+      ("swept", marks.swept[cell]),
+    ]
+    for (kind, count) in counts {
+      if count > 0 {
+        due.push(Reading { column: hex.column, row: hex.row, kind, number: "{count}" })
+      }
+    }
+  }
+
+  due
+}
+
+fn catch_of(number: Str) -> List<Reading> {
+  [Reading { column: 3, row: 3, kind: "caught", number }]
+}
+
+test "a basket's pin has the catch of the period that's shown, small eels included"
+    with Lettering = BlankLettering {} {
+  tab = open_game()
+  build_blockade(tab, 3)
+  run_to_end(tab)
+  expect read_pins(tab) == catch_of("150")
+  tab.click("Autumn, year 1")
+  expect read_pins(tab) == catch_of("48")
+  tab.click("Since the start")
+  expect read_pins(tab) == catch_of("68")
+  tab.click("Change the plan")
+  expect writing().map(one => one.0) == ["3 cm · 100% of current"]
+}
+
+test "every pin has the number of its own kind and cell, and there are no others"
+    with Lettering = BlankLettering {} {
+  set_time_limit(120s)
+  run = Outcome(samples.built([(3, 3, :cut(0)), (3, 3, :set_basket(4))]), :generations)
+  tab = open_game()
+  tab.click("6. Built to last")
+  player.build_deep_basket(tab, 3, 3)
+  run_to_end(tab)
+  all_years = read_pins(tab)
+  expect all_years == pins_due(run, Period { start: 0, end: run.world.end() })
+  expect all_years.filter(pin => (pin.column, pin.row) == (3, 3)).map(pin => pin.kind)
+    == ["caught", "swept"]
+  expect all_years.any(pin => pin.kind == "stranded")
+
+  for season in [Season.autumn, Season.winter] {
+    tab.click("{season.label}, year 5")
+    expect read_pins(tab) == pins_due(run, calendar.season(4, season))
+  }
+}
+
+// The tests above stand in for the lettering, so this one looks for its ink. Fonts differ from one
+// machine to the next, but in any of them a longer number is wider.
+test "a pin's number is really painted on it" {
+  tab = open_game()
+  build_blockade(tab, 3)
+  run_to_end(tab)
+  tab.click("Autumn, year 1")
+  wait(500ms)
+  two_digits = player.ink_width(tab, 3, 3, lift: 18)
+  tab.click("Spring, year 2")
+  wait(500ms)
+  expect 0 < player.ink_width(tab, 3, 3, lift: 18) < two_digits
+}
