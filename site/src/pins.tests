@@ -104,6 +104,20 @@ test "every pin has the number of its own kind and cell, and there are no others
   }
 }
 
+test "three pins on a cell in the top row all keep their numbers on the map"
+    with Lettering = BlankLettering {} {
+  set_time_limit(120s)
+  tab = open_game()
+  tab.click("4. The big wet")
+  player.build_deep_basket(tab, 9, 0)
+  run_to_end(tab)
+
+  // A number is 14 units tall.
+  expect writing().filter(((_, at)) => not (7.0 <= at.y <= geometry.height - 7.0)) == []
+  stack = read_pins(tab).filter(pin => (pin.column, pin.row) == (9, 0))
+  expect stack.map(pin => "{pin.number} {pin.kind}") == ["5 caught", "1 stranded", "15 swept"]
+}
+
 // The tests above stand in for the lettering, so this one looks for its ink. Fonts differ from one
 // machine to the next, but in any of them a longer number is wider.
 test "a pin's number is really painted on it" {

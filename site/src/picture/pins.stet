@@ -23,6 +23,10 @@ const arrow: List<(F64, F64)> = [
 // A place where this many eels were swept past gets a glow.
 const heavy_sweep = 5
 
+// How far a pin's center is from the next in its stack, and at least from the map's top and bottom.
+const spacing = 28.0
+const margin = 12.0
+
 pub fn paint(pen: Pen, marks: Marks) {
   for cell, count in marks.swept {
     if count >= heavy_sweep {
@@ -32,13 +36,19 @@ pub fn paint(pen: Pen, marks: Marks) {
 
   for cell in 0..grid.cell_count {
     shown = Pin.all.filter(pin => pin.count(marks, cell) > 0)
-
-    // Pins that share a cell are stacked. A catch sits high, so that its basket still shows.
-    top = if shown == [Pin.caught] { -18.0 } else { -14.0 * F64(shown.size - 1) }
     for i, pin in shown {
-      paint_pin(pen, pin, pin.count(marks, cell), center(cell) + Point { y: top + 28.0 * F64(i) })
+      paint_pin(pen, pin, pin.count(marks, cell), place(cell, shown, i))
     }
   }
+}
+
+// Pins that share a cell are stacked. A catch sits high, so that its basket still shows. At the
+// map's edge, a stack slides in until all of its numbers can be read.
+fn place(cell: grid.Cell, shown: [Pin], index: Int) -> Point {
+  span = spacing * F64(shown.size - 1)
+  lift = if shown == [Pin.caught] { 18.0 } else { span / 2.0 }
+  top = (center(cell).y - lift).clamp(margin, geometry.height - margin - span)
+  Point { x: center(cell).x, y: top + spacing * F64(index) }
 }
 
 fn Pin.count(self, marks: Marks, cell: grid.Cell) -> Int {
