@@ -88,6 +88,10 @@ fn for_poor_catch(run: Outcome, year: Int) -> Advice {
 
 // The river never runs dry by itself, so only dams can shut the way to the sea.
 fn shut_seasons(run: Outcome, year: Int) -> List<Season> {
+  claim every season: Season {
+    result.has(season) == not run.world.water(calendar.season(year, season).start).reaches_sea()
+  }
+
   Season.all.filter(season => {
     not run.world.water(calendar.season(year, season).start).reaches_sea()
   })
