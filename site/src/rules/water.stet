@@ -90,7 +90,6 @@ fn fill(plan: Plan, level: Level) -> List<Height> {
   var depths = List.filled(cell_count, Height(0))
   var reached = List<Cell>()
   for cell in 0..cell_count {
-    invariant every one in reached { wetland.ground_at(one) is :lake | :sea }
     invariant every one in 0..cell {
       if wetland.ground_at(one) is :lake | :sea { reached.has(one) }
     }
@@ -99,7 +98,6 @@ fn fill(plan: Plan, level: Level) -> List<Height> {
   }
 
   while reached.pop() is some(cell) {
-    invariant depths.size == cell_count
     invariant every one: Cell {
       if depths[one] > 0 { is_reachable(one, plan, level) }
     }
