@@ -41,25 +41,32 @@ These were decided here.
 
 These hold for any plan and any weather, whenever the code returns. It isn't proved that it never panics. The files are in site/src/rules.
 
-- **Moving** (eel, journey, migration). In each tick, every eel stays where it is, or follows a current to a wet cell that touches its own. It's stranded exactly when its cell is dry, and escapes exactly when it gets to the sea.
-- **Choosing** (eel). In the draw that picks a current, each one has as many tickets as it has strength.
+- **Water** (water, world, calendar). At each tick, the water is that of the player's plan at that season's level. It stands at that level over all the lower ground that it can reach from the lake or the sea, and nowhere else. Currents only run between wet cells that touch. Which way they run, and how strongly, is only tested.
+- **Moving** (eel, journey, migration). In each tick, every eel follows a current to a wet cell that touches its own. It can only stay put in still water, among reeds, or in a dry cell. It's stranded exactly when its cell is dry, and escapes exactly when it gets to the sea.
+- **Choosing** (eel, journey). An eel that moves draws a new ticket, and follows the current that has it. Each current out of its cell has as many tickets as it has strength. Reeds hold an eel on three of a roll's four numbers. That the generator's numbers are fair is only tested.
 - **Baskets** (eel, journey). An eel is only caught at a basket whose gaps are narrower than it is. Such a basket always holds it, unless a flood is going over.
-- **Counting** (tally). At any moment, each eel that has entered is under exactly one of the four headings. None is lost or counted again where two periods meet.
-- **The map** (marks). The caught and stranded marks add up to those counts.
-- **Building** (site, plan). No plan is over its budget, and a change that's refused changes nothing.
-- **Winning** (challenge). A list of years' counts wins exactly when every year meets all three goals.
+- **Counting** (tally). At any moment, each eel that has entered is under exactly one of the four headings. Each figure for a period counts just the eels whose own moves put them there, as large from 5 cm and small below that. None is lost or counted again where two periods meet.
+- **Breeding** (migration). 150 eels enter in the first year, and after any year in which 30 or more large ones reached the sea. In any other year, from 75 to 149 do.
+- **The table and the verdict** (outcome, challenge). A run has the plan and the challenge that it was given, and each year's figures are the count of that year's journeys. It wins exactly when those eels meet all three goals in every year. Otherwise it names the first goal missed in the first year that missed one. Putting these on the page is only tested.
+- **The map** (marks). A cell's caught and stranded marks count just the eels that ended that way in that cell and period, and they add up to the period's counts. Painting them is only tested.
+- **Building** (site, plan). No plan is over its budget. A change that its place allows is built exactly when there are days for it, and touches no other cell. One that's refused changes nothing.
 - **Advice** (advice). The advice that dams stopped the water is chosen exactly when the catch was short, the plan has a basket, and no water is running as that year ends. Its seasons are exactly those of that year in which none ran.
 
 ## What's only tested
 
-- That water fills the right cells in each season, and that the currents neither make nor lose any.
-- That the draw is fair, so that eels really do divide as the water does.
-- That each season's eels are sent down, and that a lack of breeders shrinks the next year's.
+- The currents' directions and strengths, and that they neither make nor lose any water.
 - That water runs exactly when it has a way from the lake to the sea, and that only dams can shut that way.
-- Where the marks go, and which eels are swept past.
+- That the generator is fair, so that eels really do divide as the water does, and linger for three ticks in four among reeds.
+- The eels' sizes, each season's share of them, and just how many come after a lack of breeders.
+- Which changes each kind of place allows.
+- Which eels are swept past, and where. That's compared with a plain reading of the rule, on drawn plans.
 - Which of the other advice is given, and how any advice is put into words.
 - That each challenge can be won.
-- All that the page draws and does, including drags, keys, touch, undo and saving. The tests read the canvas's colors, but not the numbers that are painted on it.
+- All that the page draws and does, including drags, keys, touch, undo and saving, and that it shows the run of the chosen challenge. The tests read the table, the verdict, the canvas's colors, and each pin's number, kind and place. They take a number as it's handed to the canvas, and check that one leaves ink, but don't make out its digits from the pixels.
+
+## What's checked as it runs
+
+Indexes, arithmetic and `require` lines are checked at run time wherever they aren't proved. Saved works are built again a step at a time, so a step that breaks the rules is left out.
 
 ## The code
 
