@@ -1,4 +1,4 @@
-import test_tabs { css, wait }
+import test_tabs { BrowserTab, css, wait }
 import ./player { build_blockade, click_cell, days_left, open_game, run_to_end }
 
 with test_tabs
@@ -31,4 +31,21 @@ test "the game can be played when its save is unreadable, and storage is full" {
   tab.set_storage_full(true)
   click_cell(tab, 3, 3)
   expect days_left(tab) == 36
+}
+
+// A tab that's frozen, or kept for the Back button, doesn't hear what another one saves.
+fn build_unheard(tab: BrowserTab) {
+  basket_at_9_3 = `{"steps":[{"cell":72,"change":{"set_basket":4}}]}`
+  tab.hide()
+  tab.store(:local, "plan", basket_at_9_3, is_heard: false)
+  tab.show()
+}
+
+test "a tab that slept through another's work builds on it" {
+  tab = open_game()
+  build_unheard(tab)
+  click_cell(tab, 3, 3)
+  expect days_left(tab) == 32
+  tab.reload()
+  expect days_left(tab) == 32
 }
