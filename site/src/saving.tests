@@ -49,3 +49,46 @@ test "a tab that slept through another's work builds on it" {
   tab.reload()
   expect days_left(tab) == 32
 }
+
+type Act = build | be_refused | use_keys | undo | redo | clear_and_undo
+
+test "nothing that a tab does on waking loses the works that it slept through" {
+  set_time_limit(120s)
+  tab = open_game()
+  var losses = List<Act>()
+  for act in Act.all {
+    // The tab has works of its own, with a step to undo and one to redo.
+    tab.store(:local, "plan", none)
+    click_cell(tab, 4, 2)
+    click_cell(tab, 5, 2)
+    tab.click("Undo")
+    build_unheard(tab)
+    match act {
+      :build => click_cell(tab, 3, 3)
+      :be_refused => click_cell(tab, 3, 5)
+      :use_keys => for key in ["right", "enter"] { tab.press_in(css("canvas"), key) }
+      :undo => tab.press("ctrl+z")
+      :redo => tab.click("Redo")
+      :clear_and_undo => for button in ["Remove everything", "Undo"] { tab.click(button) }
+    }
+
+    tab.reload()
+    player.point(tab, 9, 3)
+    if not player.inspected(tab).contains("with a 4 cm basket") { losses.push(act) }
+  }
+
+  expect losses == []
+}
+
+test "works that couldn't be saved are kept, and saved with the next change that can be" {
+  tab = open_game()
+  click_cell(tab, 3, 3)
+  tab.set_storage_full(true)
+  click_cell(tab, 4, 2)
+  click_cell(tab, 5, 2)
+  expect days_left(tab) == 28 and tab.is_visible("Your changes couldn't be saved on this device.")
+  tab.set_storage_full(false)
+  click_cell(tab, 9, 3)
+  tab.reload()
+  expect days_left(tab) == 24
+}
