@@ -26,6 +26,7 @@ pub var level = Level.low
 pub fn preview(chosen: Level) { @level = chosen }
 
 pub fn begin_stroke(cell: Cell) {
+  catch_up()
   @stroke = Stroke { change: toolbox.change, draft: @built }
   extend_stroke(cell)
 }
@@ -57,7 +58,10 @@ pub fn finish_stroke() {
 
 pub fn cancel_stroke() { @stroke = none }
 
-pub fn clear_all() { adopt(Plan()) }
+pub fn clear_all() {
+  catch_up()
+  adopt(Plan())
+}
 
 fn adopt(next: Plan) {
   @history.change(edit @built, it => it = copy next)
@@ -65,11 +69,13 @@ fn adopt(next: Plan) {
 }
 
 pub fn undo() {
+  catch_up()
   @history.undo(edit @built)
   settle()
 }
 
 pub fn redo() {
+  catch_up()
   @history.redo(edit @built)
   settle()
 }
@@ -78,6 +84,10 @@ fn settle() {
   cancel_stroke()
   @saved.set(blueprint.draw_up(@built))
 }
+
+// A tab that was frozen hasn't heard what others saved meanwhile. So every change starts with this,
+// or saving it would erase their work.
+fn catch_up() { @saved.read_again() }
 
 fn follow_other_tab() {
   cancel_stroke()
