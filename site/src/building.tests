@@ -31,6 +31,17 @@ test "a drag that's interrupted builds nothing" {
   expect days_left(tab) == 40 and tab.is_disabled("Undo")
 }
 
+test "a second finger that brushes the map doesn't take over a drag" {
+  tab = open_game()
+  tab.click("Channel")
+  player.touch(tab, 5, 5)
+  player.slide(tab, 7, 5)
+  player.touch(tab, 10, 7, finger: 2)
+  tab.finger_up(finger: 2)
+  tab.finger_up()
+  expect days_left(tab) == 31
+}
+
 test "a refusal says why" {
   tab = open_game()
   click_cell(tab, 3, 5)

@@ -67,9 +67,14 @@ pub fn point(tab: BrowserTab, column: Int, row: Int) {
   tab.point_at(css("canvas"), x, y)
 }
 
-pub fn touch(tab: BrowserTab, column: Int, row: Int) {
+pub fn touch(tab: BrowserTab, column: Int, row: Int, finger: Int = 1) {
   (x, y) = pixel(tab, column, row)
-  tab.finger_down(css("canvas"), x, y)
+  tab.finger_down(css("canvas"), x, y, finger: finger)
+}
+
+pub fn slide(tab: BrowserTab, column: Int, row: Int) {
+  (x, y) = pixel(tab, column, row)
+  tab.finger_move(css("canvas"), x, y)
 }
 
 pub fn click_cell(tab: BrowserTab, column: Int, row: Int) { drag_along(tab, row, column, column) }
