@@ -42,6 +42,58 @@ test "a second finger that brushes the map doesn't take over a drag" {
   expect days_left(tab) == 31
 }
 
+type Intrusion = tap | resting_finger | click | canceled_touch | enter | space
+
+test "whatever else touches the map meanwhile, a drag builds its own line and nothing more" {
+  set_time_limit(120s)
+  tab = open_game()
+  tab.click("Channel")
+  var spoiled = List<(Text, Intrusion)>()
+  for holder in ["mouse", "finger"] {
+    is_mouse = holder == "mouse"
+    for intrusion in Intrusion.all {
+      // These two would be the holder's own doing.
+      if intrusion == (if is_mouse { Intrusion.click } else { :canceled_touch }) { continue }
+      tab.focus(css("canvas"))
+      if is_mouse {
+        point(tab, 5, 5)
+        tab.pointer_down()
+        point(tab, 6, 5)
+      } else {
+        player.touch(tab, 5, 5)
+        player.slide(tab, 6, 5)
+      }
+
+      if intrusion is :tap | :resting_finger | :canceled_touch {
+        player.touch(tab, 10, 7, finger: 2)
+      }
+
+      match intrusion {
+        :tap => tab.finger_up(finger: 2)
+        :resting_finger => {}
+        :click => click_cell(tab, 10, 7)
+        :canceled_touch => tab.cancel_touch()
+        :enter | :space => tab.press(intrusion.name)
+      }
+
+      if is_mouse {
+        point(tab, 7, 5)
+        tab.pointer_up()
+      } else {
+        player.slide(tab, 7, 5)
+        tab.finger_up()
+      }
+
+      if intrusion == :resting_finger { tab.finger_up(finger: 2) }
+      if days_left(tab) != 31 { spoiled.push((holder, intrusion)) }
+      tab.press("ctrl+z")
+      expect days_left(tab) == 40
+    }
+  }
+
+  expect spoiled == []
+}
+
 test "a refusal says why" {
   tab = open_game()
   click_cell(tab, 3, 5)
