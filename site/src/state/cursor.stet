@@ -16,8 +16,11 @@ fn point_of(event: PointerEvent) -> Point {
   Point { x: event.x, y: event.y } * (geometry.width / event.width)
 }
 
+// A drag belongs to the pointer that began it, and no other can end it or start one of its own.
+fn is_intruding(event: PointerEvent) -> Bool { @drag is some(drag) and drag.pointer != event.id }
+
 pub fn press(event: PointerEvent) {
-  if event.button != 0 { return }
+  if event.button != 0 or is_intruding(event) { return }
   @cell = geometry.cell_under(point_of(event))
   if playback.is_building and @cell is some(cell) {
     @drag = Drag { pointer: event.id, last: point_of(event) }
@@ -39,6 +42,10 @@ pub fn release(event: PointerEvent) {
   if @drag?.pointer != event.id { return }
   @drag = none
   workshop.finish_stroke()
+}
+
+pub fn interrupt(event: PointerEvent) {
+  if not is_intruding(event) { cancel() }
 }
 
 pub fn cancel() {
@@ -74,7 +81,7 @@ fn step(right: Int, down: Int) {
 }
 
 fn use_tool() {
-  if not playback.is_building { return }
+  if not playback.is_building or @drag is not none { return }
   workshop.begin_stroke(@cell else return)
   workshop.finish_stroke()
 }

@@ -90,7 +90,7 @@ pub view WetlandMap() {
         on.pointerdown={cursor.press(event)}
         on.pointermove={cursor.move(event)}
         on.pointerup={cursor.release(event)}
-        on.pointercancel={cursor.cancel()}
+        on.pointercancel={cursor.interrupt(event)}
         on.pointerleave={cursor.leave(event)}
         on.keydown={cursor.press_key(event)}
         on.mount={await animate(element)}
