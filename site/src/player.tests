@@ -62,6 +62,25 @@ fn pin_kind(seen: TestColor) -> Text {
   }
 }
 
+// Looks for the white outline at the cell's two upright sides.
+pub fn has_cursor(tab: BrowserTab, column: Int, row: Int) -> Bool {
+  (x, y) = pixel(tab, column, row)
+  reach = 23.4 * pixels_per_unit(tab)
+  [x - reach, x + reach].all(side => tab.color_at(css("canvas"), side, y).b > 230)
+}
+
+// Whether the cell's center is inside both the window and the part of the map that isn't scrolled
+// away.
+pub fn is_in_view(tab: BrowserTab, column: Int, row: Int, window_height: Int) -> Bool {
+  (x, y) = pixel(tab, column, row)
+  (map, frame) = (tab.bounding_box(css("canvas")), tab.bounding_box(css(".viewport")))
+  frame.x < map.x + x < frame.x + frame.width and 0.0 < map.y + y < F64(window_height)
+}
+
+pub fn press_keys(tab: BrowserTab, key: Str, times: Int) {
+  for _ in 0..times { tab.press(key) }
+}
+
 pub fn point(tab: BrowserTab, column: Int, row: Int) {
   (x, y) = pixel(tab, column, row)
   tab.point_at(css("canvas"), x, y)
