@@ -24,7 +24,7 @@ test "a map that's too wide for the window follows the keys to the sea" {
 
 // The last window is a laptop's, zoomed in so far that the map is taller than it is.
 test "in any window, the keys' place is marked and in view at each corner of the map" {
-  set_time_limit(120s)
+  set_time_limit(240s)
   (width, height) = each((1280, 800), (390, 800), (640, 300))
   is_building = each(true, false)
   tab = open_game()

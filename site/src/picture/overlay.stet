@@ -40,10 +40,10 @@ pub fn paint_ripple(pen: Pen, ripple: Ripple, seconds: F64) {
   }
 }
 
-pub fn paint_cursor(pen: Pen, cell: Cell, is_allowed: Bool) {
+pub fn paint_cursor(pen: Pen, cell: Cell, is_dim: Bool = false) {
   corners = List.filled_by(7, i => center(cell) + polar((F64(i) + 0.5) * pi / 3.0, 27.0))
   brush.line(pen, corners, "rgb(20 20 20 / 0.5)", 5.0)
-  brush.stroke(pen, if is_allowed { "white" } else { "rgb(255 255 255 / 0.35)" }, 2.5)
+  brush.stroke(pen, if is_dim { "rgb(255 255 255 / 0.35)" } else { "white" }, 2.5)
 }
 
 // A label under a basket, which says how it would do in this water.

@@ -58,17 +58,19 @@ pub fn leave(event: PointerEvent) {
   if not event.touch { @cell = none }
 }
 
-pub fn press_key(event: KeyEvent) {
+// Returns false for a key that the map doesn't use.
+pub fn press_key(event: KeyEvent) -> Bool {
   match event.key {
     "ArrowLeft" => step(-1, 0)
     "ArrowRight" => step(1, 0)
     "ArrowUp" => step(0, -1)
     "ArrowDown" => step(0, 1)
     "Enter" | " " => if not event.repeat { use_tool() }
-    else => return
+    else => return false
   }
 
   event.prevent_default()
+  true
 }
 
 fn step(right: Int, down: Int) {

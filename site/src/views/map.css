@@ -3,6 +3,10 @@
 canvas { display: block; width: 100%; aspect-ratio: 1032 / 558; border-radius: 0.75rem; }
 .building canvas { cursor: crosshair; touch-action: none; }
 
+/* The cursor is painted on the canvas. This unseen point stands in for it, to be scrolled to. */
+.sheet { position: relative; }
+#cursor { position: absolute; scroll-margin: 2.5rem; }
+
 figcaption {
   position: absolute;
   inset: auto 0.5rem 0.4rem;
@@ -27,7 +31,11 @@ figcaption :global(.inspector) { margin: 0; font-size: 0.82rem; }
 /* On a phone the map is too small to tap or read, so it scrolls unless the years are playing. */
 @media (width < 44rem) {
   .viewport { overflow-x: auto; border-radius: 0.75rem; }
-  .still canvas { min-width: 44rem; touch-action: manipulation; }
+  .still .sheet { min-width: 44rem; }
+  .still canvas { touch-action: manipulation; }
+
+  /* The viewport would cut off a focus ring that lay outside the canvas. */
+  canvas:focus-visible { outline-offset: -3px; }
   .still .swipe { display: block; margin-bottom: 0.3rem; font-size: 0.8rem; }
 
   figcaption { position: static; display: grid; gap: 0; align-content: start; min-height: 4.2rem; padding-top: 0.4rem; }

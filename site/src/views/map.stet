@@ -3,6 +3,7 @@ import browser
 import ../picture/backdrop { Backdrop }
 import ../picture/brush { Pen }
 import ../picture/eels
+import ../picture/geometry
 import ../picture/overlay
 import ../picture/pins
 import ../rules/calendar
@@ -50,6 +51,7 @@ fn current_backdrop(edit painted: Map<Level, Backdrop>) -> Backdrop {
 
 fn paint_run(pen: Pen) {
   if playback.run is some(run) { eels.paint(pen, run.journeys, playback.time) }
+  if cursor.cell is some(cell) { overlay.paint_cursor(pen, cell) }
   if playback.pins is some(marks) { pins.paint(pen, marks) }
 }
 
@@ -64,7 +66,7 @@ fn paint_building(pen: Pen, seconds: F64) {
   }
 
   if cursor.cell is some(cell) {
-    overlay.paint_cursor(pen, cell, playback.plan.price(cell, toolbox.change) is not none)
+    overlay.paint_cursor(pen, cell, is_dim: playback.plan.price(cell, toolbox.change) is none)
   }
 }
 
@@ -79,22 +81,40 @@ live caption = if playback.is_building {
   }
 }
 
+// The arrow keys can't scroll the map themselves, so it follows them.
+action reveal_cursor() {
+  restart if running
+
+  await next_draw()
+  Window.scroll_into_view("cursor")
+}
+
 pub view WetlandMap() {
   <figure class="map" class.building={playback.is_building} class.still={not playback.is_playing}>
     <p class="swipe muted">"Swipe sideways to see the whole map."</p>
     <div class="viewport">
-      <canvas
-        role="application"
-        tabindex="0"
-        aria-label="Wetland map. The arrow keys move, and Enter uses the tool."
-        on.pointerdown={cursor.press(event)}
-        on.pointermove={cursor.move(event)}
-        on.pointerup={cursor.release(event)}
-        on.pointercancel={cursor.interrupt(event)}
-        on.pointerleave={cursor.leave(event)}
-        on.keydown={cursor.press_key(event)}
-        on.mount={await animate(element)}
-      ></canvas>
+      <div class="sheet">
+        <canvas
+          role="application"
+          tabindex="0"
+          aria-label="Wetland map. The arrow keys move, and Enter uses the tool."
+          on.pointerdown={cursor.press(event)}
+          on.pointermove={cursor.move(event)}
+          on.pointerup={cursor.release(event)}
+          on.pointercancel={cursor.interrupt(event)}
+          on.pointerleave={cursor.leave(event)}
+          on.keydown={if cursor.press_key(event) { reveal_cursor() }}
+          on.mount={await animate(element)}
+        ></canvas>
+        if cursor.cell is some(cell) {
+          at = geometry.center(cell)
+          <span
+            id="cursor"
+            style.left="{100.0 * at.x / geometry.width}%"
+            style.top="{100.0 * at.y / geometry.height}%"
+          ></span>
+        }
+      </div>
     </div>
     <figcaption><span class="caption">{@caption}</span><Inspector/></figcaption>
   </figure>
