@@ -1,5 +1,5 @@
 // What a player does and sees, for the page tests to share.
-import test_tabs { BrowserTab, TestColor, css, open_tab }
+import test_tabs { BoundingBox, BrowserTab, TestColor, css, open_tab }
 
 fn pixels_per_unit(tab: BrowserTab) -> F64 { tab.bounding_box(css("canvas")).width / 1032.0 }
 
@@ -75,6 +75,14 @@ pub fn is_in_view(tab: BrowserTab, column: Int, row: Int, window_height: Int) ->
   (x, y) = pixel(tab, column, row)
   (map, frame) = (tab.bounding_box(css("canvas")), tab.bounding_box(css(".viewport")))
   frame.x < map.x + x < frame.x + frame.width and 0.0 < map.y + y < F64(window_height)
+}
+
+// Whether the caption or the description of a cell lies over this cell's center.
+pub fn is_under_words(tab: BrowserTab, column: Int, row: Int) -> Bool {
+  (x, y) = pixel(tab, column, row)
+  map = tab.bounding_box(css("canvas"))
+  spot = BoundingBox { x: map.x + x, y: map.y + y, width: 1.0, height: 1.0 }
+  tab.bounding_boxes(css("figcaption > *")).any(words => words.overlaps(spot))
 }
 
 pub fn press_keys(tab: BrowserTab, key: Str, times: Int) {

@@ -50,3 +50,13 @@ test "a flood's map shows where eels were swept past, and the next season's wher
   expect player.inspected(tab)
     .ends_with(" 0 caught, {stranded.max() else 0} stranded, 0 swept past.")
 }
+
+test "eels that were stranded in the bottom row can be seen while their cell is described" {
+  tab = open_game()
+  tab.click("6. Built to last")
+  run_to_end(tab)
+  player.point(tab, 14, 12)
+  wait(500ms)
+  expect player.inspected(tab) == "Grassy flat. 0 caught, 1 stranded, 0 swept past."
+  expect not player.is_under_words(tab, 14, 12)
+}
