@@ -58,3 +58,23 @@ test "no run of clicks and keys breaks the page" {
   set_time_limit(240s)
   open_game().run_random_steps(60)
 }
+
+test "in any window, the map's words stay off it, and the longest don't move the controls" {
+  set_time_limit(120s)
+  tab = open_game()
+  player.build_deep_basket(tab, 3, 3)
+  tab.click("Remove")
+  for is_building in [true, false] {
+    if not is_building { player.run_to_end(tab) }
+    for width in [390, 720, 970, 1280, 1920] {
+      tab.resize(width, 1000)
+      tab.hover(css("h1"))
+      controls = tab.bounding_box(css(".map-bar"))
+      player.point(tab, 3, 3)
+      expect player.inspected(tab).starts_with("Deep channel with a 4 cm basket.")
+      map = tab.bounding_box(css("canvas"))
+      expect not tab.bounding_boxes(css("figcaption > *")).any(words => words.overlaps(map))
+      expect tab.bounding_box(css(".map-bar")) == controls
+    }
+  }
+}
