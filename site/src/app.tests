@@ -67,8 +67,8 @@ test "in any window, the map's words stay off it, and the longest don't move the
   for is_building in [true, false] {
     if not is_building { player.run_to_end(tab) }
     for width in [390, 720, 970, 1280, 1920] {
-      tab.resize(width, 1000)
       tab.hover(css("h1"))
+      tab.resize(width, 1000)
       controls = tab.bounding_box(css(".map-bar"))
       player.point(tab, 3, 3)
       expect player.inspected(tab).starts_with("Deep channel with a 4 cm basket.")

@@ -1,4 +1,4 @@
-.map { position: relative; margin: 0; min-width: 0; }
+.map { margin: 0; min-width: 0; }
 
 canvas { display: block; width: 100%; aspect-ratio: 1032 / 558; border-radius: 0.75rem; }
 .building canvas { cursor: crosshair; touch-action: none; }
@@ -7,24 +7,19 @@ canvas { display: block; width: 100%; aspect-ratio: 1032 / 558; border-radius: 0
 .sheet { position: relative; }
 #cursor { position: absolute; scroll-margin: 2.5rem; }
 
+/* There's room for two lines, so that what's below stays put as the pointer moves. */
 figcaption {
-  position: absolute;
-  inset: auto 0.5rem 0.4rem;
   display: flex;
   justify-content: space-between;
-  align-items: end;
-  gap: 0.5rem;
+  align-items: center;
+  gap: 1rem;
+  min-height: 2.4rem;
+  padding-top: 0.3rem;
   color: #fff6e2;
-  pointer-events: none;
 }
 
-.caption, figcaption :global(.inspector:not(:empty)) {
-  padding: 0.2rem 0.75rem;
-  border-radius: 1rem;
-  background: #161412d0;
-}
 .caption { flex: none; font: 1rem var(--font-heading); }
-figcaption :global(.inspector) { margin: 0; font-size: 0.82rem; }
+figcaption :global(.inspector) { margin: 0; font-size: 0.82rem; line-height: 1rem; }
 
 .swipe { display: none; }
 
@@ -33,11 +28,10 @@ figcaption :global(.inspector) { margin: 0; font-size: 0.82rem; }
   .viewport { overflow-x: auto; border-radius: 0.75rem; }
   .still .sheet { min-width: 44rem; }
   .still canvas { touch-action: manipulation; }
+  .still .swipe { display: block; margin-bottom: 0.3rem; font-size: 0.8rem; }
 
   /* The viewport would cut off a focus ring that lay outside the canvas. */
   canvas:focus-visible { outline-offset: -3px; }
-  .still .swipe { display: block; margin-bottom: 0.3rem; font-size: 0.8rem; }
 
-  figcaption { position: static; display: grid; gap: 0; align-content: start; min-height: 4.2rem; padding-top: 0.4rem; }
-  .caption, figcaption :global(.inspector:not(:empty)) { padding: 0; background: none; }
+  figcaption { display: grid; gap: 0.2rem; align-content: start; min-height: 4.2rem; padding-top: 0.4rem; }
 }
