@@ -1,7 +1,9 @@
+import json
 import test_tabs { BrowserTab, wait }
 import ./picture/brush { Lettering, Pen }
 import ./picture/geometry { Point }
 import ./player { build_blockade, open_game, run_to_end }
+import ./rules/blueprint
 import ./rules/calendar { Period, Season }
 import ./rules/grid
 import ./rules/marks { Marks }
@@ -116,6 +118,37 @@ test "three pins on a cell in the top row all keep their numbers on the map"
   expect writing().filter(((_, at)) => not (7.0 <= at.y <= geometry.height - 7.0)) == []
   stack = read_pins(tab).filter(pin => (pin.column, pin.row) == (9, 0))
   expect stack.map(pin => "{pin.number} {pin.kind}") == ["5 caught", "1 stranded", "15 swept"]
+}
+
+test "a pin isn't painted over the number of one on a cell nearby"
+    with Lettering = BlankLettering {} {
+  set_time_limit(120s)
+  plan = samples.built([
+    (11, 0, :cut(0)), (11, 0, :set_basket(5)), (11, 2, :cut(0)), (11, 2, :set_basket(6)),
+    (2, 3, :cut(0)), (17, 6, :raise(3)), (10, 8, :raise(3)),
+  ])
+  run = Outcome(plan, :generations)
+  tab = open_game()
+  tab.store(:local, "plan", json.encode(blueprint.draw_up(plan)))
+  tab.click("6. Built to last")
+  run_to_end(tab)
+  pins = read_pins(tab)
+  top_stack = pins.filter(pin => (pin.column, pin.row) == (11, 0))
+  expect top_stack.map(pin => pin.kind) == ["caught", "stranded", "swept"]
+  expect pins == pins_due(run, Period { start: 0, end: run.world.end() })
+}
+
+test "two baskets side by side each have a tag that can be read"
+    with Lettering = BlankLettering {} {
+  tab = open_game()
+  player.click_cell(tab, 4, 2)
+  tab.type("Gap width", "5")
+  player.click_cell(tab, 5, 2)
+  tags = writing()
+  expect tags.map(tag => tag.0) == ["2 cm · 28% of current", "5 cm · 28% of current"]
+
+  // A tag is 21 units tall, and much wider than a cell.
+  expect (tags[0].1.y - tags[1].1.y).abs() >= 21.0
 }
 
 // The tests above stand in for the lettering, so this one looks for its ink. Fonts differ from one
