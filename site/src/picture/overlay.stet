@@ -47,21 +47,32 @@ pub fn paint_cursor(pen: Pen, cell: Cell, is_dim: Bool = false) {
 }
 
 // A label under a basket, which says how it would do in this water.
-pub fn basket_tag(plan: Plan, water: Water, level: Level, cell: Cell) -> Text {
+fn basket_tag(plan: Plan, water: Water, level: Level, cell: Cell) -> Text {
   gap = plan.at(cell).basket else panic("only baskets have tags")
   if not water.is_wet(cell) { return "{gap} cm · dry" }
   if plan.at(cell).has_drowned_basket(level) { return "{gap} cm · under the flood" }
   "{gap} cm · {water.percent(cell)}% of current"
 }
 
-pub fn paint_basket_tag(pen: Pen, cell: Cell, text: Str) {
-  at = Point {
-    x: center(cell).x.clamp(80.0, geometry.width - 80.0),
-    y: center(cell).y + (if grid.hex_of(cell).row < grid.rows - 1 { 32.0 } else { -32.0 }),
-  }
+data Tag { cell: Cell, text: Text, text_width: F64 }
 
+pub fn paint_basket_tags(pen: Pen, plan: Plan, water: Water, level: Level) {
   pen.font = tag_font
-  reach = Point { x: pen.measure_text(text).width / 2.0 }
-  brush.line(pen, [at - reach, at + reach], "rgb(22 20 18 / 0.82)", 21.0)
-  brush.write(pen, text, at, tag_font, "#ffe2a8")
+  tags = plan.baskets().map(cell => {
+    text = basket_tag(plan, water, level, cell)
+    Tag { cell, text_width: pen.measure_text(text).width, text }
+  })
+
+  for i, at in place_tags(tags) {
+    reach = Point { x: tags[i].text_width / 2.0 }
+    brush.line(pen, [at - reach, at + reach], "rgb(22 20 18 / 0.82)", 21.0)
+    brush.write(pen, tags[i].text, at, tag_font, "#ffe2a8")
+  }
+}
+
+fn place_tags(tags: [Tag]) -> List<Point> {
+  tags.map(tag => Point {
+    x: center(tag.cell).x.clamp(80.0, geometry.width - 80.0),
+    y: center(tag.cell).y + (if grid.hex_of(tag.cell).row < grid.rows - 1 { 32.0 } else { -32.0 }),
+  })
 }

@@ -15,3 +15,33 @@ test "in a drought, ripples run east along the river and not in the creek" {
   )
   expect not found.any(one => one.cell == grid.cell_at(3, 3))
 }
+
+type Offset = Int where 0 <= it <= 3
+type TextWidth = Int where 50 <= it <= 170
+
+// The work days pay for ten baskets at most.
+type Crowd = List<(Offset, Offset, TextWidth)> where it.size <= 10
+
+test "however baskets crowd together, their tags are on the map and clear of each other" (
+  corner: Cell,
+  crowd: Crowd,
+) {
+  hex = grid.hex_of(corner)
+  tags = crowd.map(((right, down, width)) => Tag {
+    cell: grid.Hex { column: hex.column + right, row: hex.row + down }.nearest_cell(),
+    text: "",
+    text_width: F64(width),
+  })
+
+  places = place_tags(tags)
+  expect places.size == tags.size
+  for i, at in places {
+    reach = tags[i].text_width / 2.0
+    expect reach <= at.x <= geometry.width - reach and 7.0 <= at.y <= geometry.height - 7.0
+    for j, other in places[..i] {
+      // A tag is 21 units tall.
+      expect (at.y - other.y).abs() >= 21.0
+        or (at.x - other.x).abs() >= reach + tags[j].text_width / 2.0
+    }
+  }
+}

@@ -27,6 +27,8 @@ const heavy_sweep = 5
 const spacing = 28.0
 const margin = 12.0
 
+data Placed { pin: Pin, cell: grid.Cell, count: Int, at: Point }
+
 pub fn paint(pen: Pen, marks: Marks) {
   for cell, count in marks.swept {
     if count >= heavy_sweep {
@@ -34,12 +36,19 @@ pub fn paint(pen: Pen, marks: Marks) {
     }
   }
 
+  for one in lay_out(marks) { paint_pin(pen, one.pin, one.count, one.at) }
+}
+
+fn lay_out(marks: Marks) -> List<Placed> {
+  var placed = List<Placed>()
   for cell in 0..grid.cell_count {
     shown = Pin.all.filter(pin => pin.count(marks, cell) > 0)
     for i, pin in shown {
-      paint_pin(pen, pin, pin.count(marks, cell), place(cell, shown, i))
+      placed.push(Placed { pin, cell, count: pin.count(marks, cell), at: place(cell, shown, i) })
     }
   }
+
+  placed
 }
 
 // Pins that share a cell are stacked. A catch sits high, so that its basket still shows. At the
@@ -59,8 +68,10 @@ fn Pin.count(self, marks: Marks, cell: grid.Cell) -> Int {
   }
 }
 
+fn radius_for(count: Int) -> F64 { min(9.5 + 1.2 * F64(count).sqrt(), 17.0) }
+
 fn paint_pin(pen: Pen, pin: Pin, count: Int, at: Point) {
-  radius = min(9.5 + 1.2 * F64(count).sqrt(), 17.0)
+  radius = radius_for(count)
   match pin {
     :caught => brush.disc(pen, at, radius, pin.color)
     :stranded => trace_shape(pen, diamond, at, radius)

@@ -11,3 +11,57 @@ test "on any cell, any stack of pins has its numbers on the map and clear of eac
     }
   }
 }
+
+// Goes by the shape that's painted. A line out from a point inside crosses an odd number of sides.
+fn covers(one: Placed, point: Point) -> Bool {
+  at = (point - one.at) * (1.0 / radius_for(one.count))
+  if one.pin == :caught { return at.length() < 1.0 }
+  corners = if one.pin == :stranded { diamond } else { arrow }
+  var is_inside = false
+  for i, (x, y) in corners {
+    (next_x, next_y) = corners[(i + 1) % corners.size]
+    if (y > at.y) != (next_y > at.y) and at.x < x + (at.y - y) * (next_x - x) / (next_y - y) {
+      is_inside = not is_inside
+    }
+  }
+
+  is_inside
+}
+
+// A number is 14 units tall, and each digit is at most 10 wide.
+fn covers_number(top: Placed, under: Placed) -> Bool {
+  reach = 5 * "{under.count}".size
+  for right in -reach..=reach {
+    for down in -7..=7 {
+      if covers(top, under.at + Point { x: F64(right), y: F64(down) }) { return true }
+    }
+  }
+
+  false
+}
+
+type Offset = Int where 0 <= it <= 2
+type Eels = Int where 0 <= it <= 900
+type Crowd = List<(Offset, Offset, Eels, Eels, Eels)> where it.size <= 4
+
+test "however pins crowd together, each is in line with its cell, and its number can be read" (
+  corner: grid.Cell,
+  crowd: Crowd,
+) {
+  nothing = List.filled(grid.cell_count, 0)
+  var marks = Marks { caught: nothing, stranded: nothing, swept: nothing }
+  hex = grid.hex_of(corner)
+  for (right, down, caught, stranded, swept) in crowd {
+    cell = grid.Hex { column: hex.column + right, row: hex.row + down }.nearest_cell()
+    marks.caught[cell] = caught
+    marks.stranded[cell] = stranded
+    marks.swept[cell] = swept
+  }
+
+  placed = lay_out(marks)
+  expect placed.size == (marks.caught + marks.stranded + marks.swept).count(count => count > 0)
+  for i, one in placed {
+    expect one.at.x == center(one.cell).x and 7.0 <= one.at.y <= geometry.height - 7.0
+    for j, other in placed { expect i == j or not covers_number(other, one) }
+  }
+}

@@ -57,14 +57,7 @@ fn paint_run(pen: Pen) {
 
 fn paint_building(pen: Pen, seconds: F64) {
   eels.paint_scouts(pen, @preview, seconds)
-  for cell in playback.plan.baskets() {
-    overlay.paint_basket_tag(
-      pen,
-      cell,
-      overlay.basket_tag(playback.plan, playback.waters, playback.level, cell),
-    )
-  }
-
+  overlay.paint_basket_tags(pen, playback.plan, playback.waters, playback.level)
   if cursor.cell is some(cell) {
     overlay.paint_cursor(pen, cell, is_dim: playback.plan.price(cell, toolbox.change) is none)
   }
