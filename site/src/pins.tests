@@ -36,12 +36,13 @@ fn writing() -> List<(Text, Point)> {
   written
 }
 
-// A pin belongs to the nearest cell whose center is straight above or below it.
-fn read_pins(tab: BrowserTab) -> List<Reading> {
+// A pin belongs to the nearest cell whose center is straight above or below it. In a crowd, it may
+// have stepped aside by as much as `leeway`.
+fn read_pins(tab: BrowserTab, leeway: F64 = 0.0) -> List<Reading> {
   writing().map(((number, at)) => {
     hex = List
         .filled_by(grid.cell_count, cell => grid.hex_of(cell))
-        .filter(hex => geometry.hex_center(hex).x == at.x)
+        .filter(hex => (geometry.hex_center(hex).x - at.x).abs() <= leeway)
         .min_by(hex => (geometry.hex_center(hex).y - at.y).abs())
       else panic("a number isn't in line with any cell")
     Reading { column: hex.column, row: hex.row, kind: player.pin_under(tab, at.x, at.y), number }
@@ -132,7 +133,7 @@ test "a pin isn't painted over the number of one on a cell nearby"
   tab.store(:local, "plan", json.encode(blueprint.draw_up(plan)))
   tab.click("6. Built to last")
   run_to_end(tab)
-  pins = read_pins(tab)
+  pins = read_pins(tab, leeway: 6.0)
   top_stack = pins.filter(pin => (pin.column, pin.row) == (11, 0))
   expect top_stack.map(pin => pin.kind) == ["caught", "stranded", "swept"]
   expect pins == pins_due(run, Period { start: 0, end: run.world.end() })

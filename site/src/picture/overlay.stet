@@ -7,8 +7,11 @@ import ../rules/water { Water }
 import ../rules/wetland { Level }
 import ./brush { Pen }
 import ./geometry { Point, center, noise, polar }
+import ./labels { Label }
 
 const tag_font = "13px system-ui, sans-serif"
+const tag_height = 21.0
+const tag_ink = "#ffe2a8"
 
 // `strength` goes from 0 to 1.
 pub data Ripple { cell: Cell, angle: F64, strength: F64 }
@@ -63,16 +66,30 @@ pub fn paint_basket_tags(pen: Pen, plan: Plan, water: Water, level: Level) {
     Tag { cell, text_width: pen.measure_text(text).width, text }
   })
 
-  for i, at in place_tags(tags) {
+  // A tag may have had to move away from its basket, so a string ties the two together.
+  places = place_tags(tags)
+  for i, at in places { brush.line(pen, [center(tags[i].cell), at], tag_ink, 1.5) }
+
+  for i, at in places {
     reach = Point { x: tags[i].text_width / 2.0 }
-    brush.line(pen, [at - reach, at + reach], "rgb(22 20 18 / 0.82)", 21.0)
-    brush.write(pen, tags[i].text, at, tag_font, "#ffe2a8")
+    brush.line(pen, [at - reach, at + reach], "rgb(22 20 18 / 0.82)", tag_height)
+    brush.write(pen, tags[i].text, at, tag_font, tag_ink)
   }
 }
 
 fn place_tags(tags: [Tag]) -> List<Point> {
-  tags.map(tag => Point {
-    x: center(tag.cell).x.clamp(80.0, geometry.width - 80.0),
-    y: center(tag.cell).y + (if grid.hex_of(tag.cell).row < grid.rows - 1 { 32.0 } else { -32.0 }),
-  })
+  size = Point { x: 20.0, y: 20.0 }
+  baskets = tags.map(tag => Label { at: center(tag.cell), shape: size, text: size })
+  labels.spread(tags.map(tag => tag.label()), fixed: baskets)
+}
+
+fn Tag.label(self) -> Label {
+  shape = Point { x: @text_width + tag_height, y: tag_height } * 0.5
+  at = Point {
+    x: center(@cell).x.clamp(shape.x, geometry.width - shape.x),
+    y: center(@cell).y + (if grid.hex_of(@cell).row < grid.rows - 1 { 32.0 } else { -32.0 }),
+  }
+
+  // A tag's dark backing has to stay whole, for its text to stand out.
+  Label { at, shape, text: shape }
 }

@@ -22,7 +22,7 @@ type TextWidth = Int where 50 <= it <= 170
 // The work days pay for ten baskets at most.
 type Crowd = List<(Offset, Offset, TextWidth)> where it.size <= 10
 
-test "however baskets crowd together, their tags are on the map and clear of each other" (
+test "however baskets crowd together, their tags are on the map, and hide no basket or tag" (
   corner: Cell,
   crowd: Crowd,
 ) {
@@ -38,6 +38,11 @@ test "however baskets crowd together, their tags are on the map and clear of eac
   for i, at in places {
     reach = tags[i].text_width / 2.0
     expect reach <= at.x <= geometry.width - reach and 7.0 <= at.y <= geometry.height - 7.0
+    for tag in tags {
+      apart = center(tag.cell) - at
+      expect apart.y.abs() >= 30.0 or apart.x.abs() >= reach + 30.0
+    }
+
     for j, other in places[..i] {
       // A tag is 21 units tall.
       expect (at.y - other.y).abs() >= 21.0

@@ -4,8 +4,10 @@ import ../rules/grid
 import ../rules/marks { Marks }
 import ./brush { Pen }
 import ./geometry { Point, center }
+import ./labels { Label, margin }
 
 const ink = "#1d1710"
+const rim_width = 1.5
 
 // The legend has the same colors, in style.css.
 table Pin  | color: Str {
@@ -23,9 +25,8 @@ const arrow: List<(F64, F64)> = [
 // A place where this many eels were swept past gets a glow.
 const heavy_sweep = 5
 
-// How far a pin's center is from the next in its stack, and at least from the map's top and bottom.
+// How far a pin's center is from the next in its stack.
 const spacing = 28.0
-const margin = 12.0
 
 data Placed { pin: Pin, cell: grid.Cell, count: Int, at: Point }
 
@@ -48,7 +49,24 @@ fn lay_out(marks: Marks) -> List<Placed> {
     }
   }
 
+  for i, at in labels.spread(placed.map(one => one.label())) { placed[i].at = at }
+
   placed
+}
+
+// A number is 14 units tall, and each digit is at most 10 wide.
+fn Placed.label(self) -> Label {
+  reach = match @pin {
+    :caught => Point { x: 1.0, y: 1.0 }
+    :stranded => Point { x: 1.25, y: 1.25 }
+    :swept => Point { x: 1.35, y: 0.8 }
+  }
+
+  Label {
+    at: @at,
+    shape: reach * (radius_for(@count) + rim_width / 2.0),
+    text: Point { x: 5.0 * F64("{@count}".size), y: 7.0 },
+  }
 }
 
 // Pins that share a cell are stacked. A catch sits high, so that its basket still shows. At the
@@ -79,7 +97,7 @@ fn paint_pin(pen: Pen, pin: Pin, count: Int, at: Point) {
   }
 
   brush.fill(pen, pin.color)
-  brush.stroke(pen, ink, 1.5)
+  brush.stroke(pen, ink, rim_width)
   brush.write(pen, "{count}", at, "bold 14px system-ui, sans-serif", ink)
 }
 

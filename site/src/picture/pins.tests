@@ -44,7 +44,7 @@ type Offset = Int where 0 <= it <= 2
 type Eels = Int where 0 <= it <= 900
 type Crowd = List<(Offset, Offset, Eels, Eels, Eels)> where it.size <= 4
 
-test "however pins crowd together, each is in line with its cell, and its number can be read" (
+test "however pins crowd together, each number is on the map and can be read" (
   corner: grid.Cell,
   crowd: Crowd,
 ) {
@@ -61,7 +61,11 @@ test "however pins crowd together, each is in line with its cell, and its number
   placed = lay_out(marks)
   expect placed.size == (marks.caught + marks.stranded + marks.swept).count(count => count > 0)
   for i, one in placed {
-    expect one.at.x == center(one.cell).x and 7.0 <= one.at.y <= geometry.height - 7.0
+    reach = 5.0 * F64("{one.count}".size)
+    expect reach <= one.at.x <= geometry.width - reach and 7.0 <= one.at.y <= geometry.height - 7.0
     for j, other in placed { expect i == j or not covers_number(other, one) }
+
+    // Even a crowd of the largest pins pushes none far from its cell.
+    expect (one.at - center(one.cell)).length() <= geometry.cell_width * F64(crowd.size)
   }
 }
