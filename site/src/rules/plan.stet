@@ -23,6 +23,9 @@ pub fn Plan.at(self, cell: Cell) -> Site { @sites[cell] }
 pub fn Plan.days_left(self) -> Int {
   claim result >= 0
 
+  // No day goes missing, so a change that's refused for want of days really didn't fit.
+  claim @sites.sum(one => one.cost()) + result == 40
+
   work_days - @sites.sum(one => one.cost())
 }
 
