@@ -22,6 +22,20 @@ test "each season gets its own share of the year's eels" {
     == [30, 72, 30, 18]
 }
 
+// A run gives each eel a generator of its own, which the tests of single journeys don't.
+test "a run's eels of every size divide between creek and river as the water does" {
+  world = World(Plan(), List.filled(20, Weather.gentle))
+  all = journeys(world)
+  creek = grid.cell_at(3, 3)
+  for girth in 2..=7 {
+    eels = all.filter(one => one.girth == girth)
+    in_creek = eels.count(one => one.moves.any(move => move.to == creek))
+
+    // With 500 eels, that's three standard deviations.
+    expect (F64(in_creek) / F64(eels.size) - world.water(0).share(creek)).abs() < 0.06
+  }
+}
+
 test "each centimeter of gap lets a sixth of the eels go" {
   fine = Tally(blockade(2), calendar.year(0))
   expect (fine.large_caught, fine.small_caught, fine.escaped(), fine.wasted()) == (75, 50, 25, 50)
