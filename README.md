@@ -10,6 +10,16 @@ It's inspired by the eel channels of the Gunditjmara people at Budj Bim, in Aust
 
 It's written in Stet, whose pages are experimental. This one has only been tried in Chromium.
 
+## Open questions
+
+The brief doesn't settle these. Places are (column, row), counted from 0.
+
+1. **Should a short catch ever be blamed on stranding?** In "High and dry", a taller dam at (3, 5) and a 6 cm basket at (16, 3) catch 23 of the 25 needed. The advice is to send the basket more current or try other gaps, but it has all the current, and narrower gaps lose too. The missing eels were stranded or held up upstream. It could give the advice about stranding instead.
+2. **Should an eel be swept past when no basket could have held it?** It is now, even if it's small or the plan has no basket. Counting only eels that a basket would have held would show what the flood really cost.
+3. **Should a dam hold water back?** It doesn't now, so a stretch that's dammed at both ends is dry, and a cut-off pool empties at once. Real weirs make ponds, but adding them would change the challenges' results.
+4. **Should a shallow channel replace a deep one that it's dragged across?** It does now, as a low dam replaces a taller one. Undo brings it back. The drag could skip those cells instead.
+5. **Do the works have to outlast a browser's crash?** A browser that's killed can lose the last minute's saves. Stet has a safer kind of storage, but today's saves would have to be moved to it.
+
 ## How to play
 
 1. Pick a tool, and click or drag on the map. The arrow keys and Enter work too, Escape gives up a drag, and Ctrl+Z undoes.
@@ -35,11 +45,14 @@ These were decided here.
 - 150 eels enter in a year. If fewer than 30 large ones reach the sea, fewer enter in the next, down to half.
 - There are 40 work days, and removing something gives its days back.
 - The same works always get the same result.
+- A drag belongs to the pointer that began it. Other presses, Enter and Space are ignored until it ends.
+- Every tab shares one plan. A tab takes the newest before it changes anything, and can't undo another tab's work.
+- A pin or a basket's tag moves aside if it would cover another's text. The map scrolls to follow the arrow keys.
 - A loss gets advice on the first goal that was missed. If that's a short catch, the plan has a basket, and the year ends with no way for water to get from the lake to the sea, the advice says that the dams stopped all the water and left eels waiting. It names each season of that year in which they did, and suggests removing a dam or cutting a way around it.
 
 ## What's proved
 
-These hold for any plan and any weather, whenever the code returns. It isn't proved that it never panics. The files are in site/src/rules.
+These hold for any plan and any weather, whenever the code returns. It isn't proved that it never panics. The wetland's heights, each year's weather and each challenge's targets are taken as their tables give them. The files are in site/src/rules.
 
 - **Water** (water, world, calendar). At each tick, the water is that of the player's plan at that season's level. It stands at that level over all the lower ground that it can reach from the lake or the sea, and nowhere else. Currents only run between wet cells that touch. Which way they run, and how strongly, is only tested.
 - **Moving** (eel, journey, migration). In each tick, every eel follows a current to a wet cell that touches its own. It can only stay put in still water, among reeds, or in a dry cell. It's stranded exactly when its cell is dry, and escapes exactly when it gets to the sea.
@@ -49,24 +62,24 @@ These hold for any plan and any weather, whenever the code returns. It isn't pro
 - **Breeding** (migration). 150 eels enter in the first year, and after any year in which 30 or more large ones reached the sea. In any other year, from 75 to 149 do.
 - **The table and the verdict** (outcome, challenge). A run has the plan and the challenge that it was given, and each year's figures are the count of that year's journeys. It wins exactly when those eels meet all three goals in every year. Otherwise it names the first goal missed in the first year that missed one. Putting these on the page is only tested.
 - **The map** (marks). A cell's caught and stranded marks count just the eels that ended that way in that cell and period, and they add up to the period's counts. Painting them is only tested.
-- **Building** (site, plan). No plan is over its budget. A change that its place allows is built exactly when there are days for it, and touches no other cell. One that's refused changes nothing.
+- **Building** (site, plan). The days spent and the days left always add up to 40, and neither is negative. A change that its place allows is built exactly when there are days for it, and touches no other cell. One that's refused changes nothing. What each work costs is only tested.
 - **Advice** (advice). The advice that dams stopped the water is chosen exactly when the catch was short, the plan has a basket, and no water is running as that year ends. Its seasons are exactly those of that year in which none ran.
 
 ## What's only tested
 
-- The currents' directions and strengths, and that they neither make nor lose any water.
+- The currents' directions and strengths, and that they neither make nor lose any water, apart from rounding. That can leave a trickle into a dead end, of about a hundred-thousandth of the flow.
 - That water runs exactly when it has a way from the lake to the sea, and that only dams can shut that way.
 - That the generator is fair, so that eels really do divide as the water does, and linger for three ticks in four among reeds.
 - The eels' sizes, each season's share of them, and just how many come after a lack of breeders.
-- Which changes each kind of place allows.
+- Which changes each kind of place allows, and how many days each takes.
 - Which eels are swept past, and where. That's compared with a plain reading of the rule, on drawn plans.
 - Which of the other advice is given, and how any advice is put into words.
 - That each challenge can be won.
-- All that the page draws and does, including drags, keys, touch, undo and saving, and that it shows the run of the chosen challenge. The tests read the table, the verdict, the canvas's colors, and each pin's number, kind and place. They take a number as it's handed to the canvas, and check that one leaves ink, but don't make out its digits from the pixels.
+- All that the page draws and does, including drags, keys, touch, undo and saving, and that it shows the run of the chosen challenge. The tests read the table, the verdict, the canvas's colors, and each pin's number, kind and place. That pins and tags keep clear of each other is tested on drawn crowds of up to four cells' pins, or ten baskets. The tests take a number as it's handed to the canvas, and check that one leaves ink, but don't make out its digits from the pixels.
 
 ## What's checked as it runs
 
-Indexes, arithmetic and `require` lines are checked at run time wherever they aren't proved. Saved works are built again a step at a time, so a step that breaks the rules is left out.
+Indexes, arithmetic and `require` lines are checked at run time wherever they aren't proved. Saved works are built again a step at a time, so a step that its place or the budget refuses is left out. A save that can't be read, such as one with a 9 cm gap, gives an empty plan.
 
 ## The code
 

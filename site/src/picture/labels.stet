@@ -14,8 +14,8 @@ fn Zone.has(self, point: Point) -> Bool {
   (point.x - @center.x).abs() < @reach.x and (point.y - @center.y).abs() < @reach.y
 }
 
-// Gives each label's place. One that's in the way of an earlier one, or of one that's `fixed`, moves
-// to clear ground nearby.
+// Gives each label's place. One that's in the way of an earlier one, or of one that's `fixed`,
+// moves to clear ground nearby.
 pub fn spread(labels: [Label], fixed: [Label] = []) -> List<Point> {
   var settled: List<Label> = copy fixed
   for label in labels {

@@ -22,7 +22,7 @@ pub fn draw_up(plan: Plan) -> Blueprint {
   Blueprint { steps }
 }
 
-// Saved text can be edited by hand, so any step that breaks the rules is left out.
+// Saved text can be edited by hand, so any step that the plan refuses is left out.
 pub fn Blueprint.build(self) -> Plan {
   var plan = Plan()
   for step in @steps {
