@@ -14,7 +14,7 @@ It's written in Stet, whose pages are experimental. This one has only been tried
 
 The brief doesn't settle these. Places are (column, row), counted from 0.
 
-1. **Should a short catch ever be blamed on stranding?** In "High and dry", a taller dam at (3, 5) and a 6 cm basket at (16, 3) catch 23 of the 25 needed. The advice is to send the basket more current or try other gaps, but it has all the current, and narrower gaps lose too. The missing eels were stranded or held up upstream. It could give the advice about stranding instead.
+1. **Should a short catch ever be blamed on stranding?** In "High and dry", a taller dam at (3, 5) and a 6 cm basket at (16, 3) catch 23 of the 25 needed. The advice is to send the basket more current or try other gaps, but it has all the current, and narrower gaps lose too. The catch is short because 11 eels were stranded on the way. It could give the advice about stranding instead.
 2. **Should an eel be swept past when no basket could have held it?** It is now, even if it's small or the plan has no basket. Counting only eels that a basket would have held would show what the flood really cost.
 3. **Should a dam hold water back?** It doesn't now, so a stretch that's dammed at both ends is dry, and a cut-off pool empties at once. Real weirs make ponds, but adding them would change the challenges' results.
 4. **Should a shallow channel replace a deep one that it's dragged across?** It does now, as a low dam replaces a taller one. Undo brings it back. The drag could skip those cells instead.
