@@ -70,6 +70,21 @@ test "a dam that stops the water in a drought is named as the reason for the los
   ]
 }
 
+test "a basket that has all the current isn't said to need more, when stranding cost the catch" {
+  tab = open_game()
+  tab.click("5. High and dry")
+  tab.type("Gap width", "6")
+  player.click_cell(tab, 16, 3)
+  tab.click("Dam")
+  tab.click("Taller")
+  player.click_cell(tab, 3, 5)
+  run_to_end(tab)
+  expect tab.texts(css(".verdict h3")) == ["Year 1 fell short, with 23 large eels caught."]
+  expect tab.texts(css(".verdict p")) == [
+    "Falling water stranded eels. Look where on the map, and then dam that place off or cut a channel through it.",
+  ]
+}
+
 test "choosing another challenge stops the years, and shows its own weather" {
   tab = open_game()
   tab.click("6. Built to last")

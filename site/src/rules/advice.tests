@@ -5,6 +5,8 @@ import ./site { Change, Crest, Gap }
 import ./wetland { Ground, Level }
 
 const dam: (Int, Int, Change) = (3, 5, :raise(2))
+const taller_dam: (Int, Int, Change) = (3, 5, :raise(3))
+const basket_past_marsh: (Int, Int, Change) = (16, 3, :set_basket(6))
 
 const short_cut: List<(Int, Int, Change)> = [
   (5, 5, :cut(0)), (6, 5, :cut(0)), (7, 5, :cut(0)), (6, 5, :set_basket(5)),
@@ -62,12 +64,30 @@ test "the same works win the big dry once the dam is removed" {
 test "the dams aren't blamed with no basket, for too few breeders, or if the way opens again" {
   expect verdict(:basket, [dam, (3, 3, :raise(2))]) == (1, 0, Advice.set_basket.text())
   expect verdict(:flood, [dam, (3, 3, :set_basket(5))]) == (1, 22, Advice.let_go.text())
-  expect verdict(:generations, [(3, 5, :raise(3)), (3, 3, :set_basket(6))])
-    == (5, 18, Advice.draw_current.text())
+  expect verdict(:generations, [taller_dam, (3, 3, :set_basket(6))])
+    == (5, 18, Advice.mend_shallows.text())
 }
 
 test "a creek that dries up by itself isn't blamed on dams" {
   expect verdict(:flood, [(3, 3, :set_basket(4))]) == (1, 8, Advice.dig_deep.text())
+}
+
+// In each of these years, two of the stranded eels are 7 cm thick.
+test "a short catch is blamed on stranding if the lost catches would have made it up" {
+  expect verdict(:marsh, [taller_dam, basket_past_marsh]) == (1, 23, Advice.mend_shallows.text())
+  expect verdict(:generations, [dam, basket_past_marsh]) == (1, 19, Advice.mend_shallows.text())
+}
+
+test "stranding isn't blamed if too few of the stranded eels were lost catches" {
+  // Nine are stranded, and only two are thicker than 6 cm.
+  expect verdict(:marsh, [dam, basket_past_marsh]) == (1, 19, Advice.draw_current.text())
+
+  // A 1 cm basket could hold all nine, but only four are large.
+  expect verdict(:marsh, [dam, basket_past_marsh, (6, 6, :cut(1)), (6, 6, :set_basket(1))])
+    == (1, 19, Advice.draw_current.text())
+
+  // Four are stranded, and none is thicker than 5 cm.
+  expect verdict(:marsh, [(3, 3, :set_basket(5))]) == (1, 23, Advice.draw_current.text())
 }
 
 expect in_words([:spring]) == "spring"
