@@ -1,9 +1,9 @@
 // Explains why a year missed a goal, and what might help.
-import ./calendar { Season }
+import ./calendar { Period, Season }
 import ./challenge { Miss }
 import ./grid { Cell }
 import ./outcome { Outcome }
-import ./tally { Tally }
+import ./tally { Tally, meets }
 
 pub type Advice =
   | set_basket
@@ -38,6 +38,26 @@ fn in_words(seasons: [Season]) -> Text {
   if last == 0 { names[0] } else { "{names[..last].join(", ")} and {names[last]}" }
 }
 
+// A lost catch is large, and thicker than the gaps of at least one basket in the plan. These are
+// the ones that were stranded in the period.
+spec fn lost_catches(run: Outcome, period: Period) -> Int {
+  run.journeys.count(one => {
+    meets(one, :stranded, period) and one.girth >= 5 and any cell: Cell {
+      run.world.plan.at(cell).basket is some(gap) and one.girth > gap
+    }
+  })
+}
+
+// Whether some basket is in the current at this tick, with no flood going over it.
+spec fn has_working_basket(run: Outcome, tick: Int) -> Bool {
+  any cell: Cell {
+    site = run.world.plan.at(cell)
+    site.basket is not none
+      and run.world.water(tick).percent(cell) > 0
+      and not site.has_drowned_basket(run.world.level(tick))
+  }
+}
+
 pub fn for_miss(run: Outcome, miss: Miss) -> Advice {
   spec period = calendar.year(miss.year)
   spec has_basket = any cell: Cell { run.world.plan.at(cell).basket is not none }
@@ -50,6 +70,20 @@ pub fn for_miss(run: Outcome, miss: Miss) -> Advice {
       seasons.has(calendar.season_at(tick)) == not run.world.water(tick).reaches_sea()
     }
   }
+
+  spec is_made_up =
+    run.years[miss.year].large_caught + lost_catches(run, period) >= run.challenge.least_catch
+  spec autumn = calendar.season(miss.year, :autumn).start
+  claim if miss.goal == :harvest {
+    if has_working_basket(run, autumn) and not ends_shut {
+      result == (if is_made_up { Advice.mend_shallows } else { Advice.draw_current })
+    } else {
+      result is not (:mend_shallows | :draw_current)
+    }
+  }
+
+  // The harm: the current is never blamed when the stranded eels would have made up the catch.
+  claim if result == :draw_current { not is_made_up }
 
   year = run.years[miss.year]
   match miss.goal {
