@@ -14,11 +14,10 @@ It's written in Stet, whose pages are experimental. This one has only been tried
 
 The brief doesn't settle these. Places are (column, row), counted from 0.
 
-1. **Should a short catch ever be blamed on stranding?** In "High and dry", a taller dam at (3, 5) and a 6 cm basket at (16, 3) catch 23 of the 25 needed. The advice is to send the basket more current or try other gaps, but it has all the current, and narrower gaps lose too. The catch is short because 11 eels were stranded on the way. It could give the advice about stranding instead.
-2. **Should an eel be swept past when no basket could have held it?** It is now, even if it's small or the plan has no basket. Counting only eels that a basket would have held would show what the flood really cost.
-3. **Should a dam hold water back?** It doesn't now, so a stretch that's dammed at both ends is dry, and a cut-off pool empties at once. Real weirs make ponds, but adding them would change the challenges' results.
-4. **Should a shallow channel replace a deep one that it's dragged across?** It does now, as a low dam replaces a taller one. Undo brings it back. The drag could skip those cells instead.
-5. **Do the works have to outlast a browser's crash?** A browser that's killed can lose the last minute's saves. Stet has a safer kind of storage, but today's saves would have to be moved to it.
+1. **Should an eel be swept past when no basket could have held it?** It is now, even if it's small or the plan has no basket. Counting only eels that a basket would have held would show what the flood really cost.
+2. **Should a dam hold water back?** It doesn't now, so a stretch that's dammed at both ends is dry, and a cut-off pool empties at once. Real weirs make ponds, but adding them would change the challenges' results.
+3. **Should a shallow channel replace a deep one that it's dragged across?** It does now, as a low dam replaces a taller one. Undo brings it back. The drag could skip those cells instead.
+4. **Do the works have to outlast a browser's crash?** A browser that's killed can lose the last minute's saves. Stet has a safer kind of storage, but today's saves would have to be moved to it.
 
 ## How to play
 
@@ -49,6 +48,7 @@ These were decided here.
 - Every tab shares one plan. A tab takes the newest before it changes anything, and can't undo another tab's work.
 - A pin or a basket's tag moves aside if it would cover another's text. The map scrolls to follow the arrow keys.
 - A loss gets advice on the first goal that was missed. If that's a short catch, the plan has a basket, and the year ends with no way for water to get from the lake to the sea, the advice says that the dams stopped all the water and left eels waiting. It names each season of that year in which they did, and suggests removing a dam or cutting a way around it.
+- A *lost catch* is a large eel that's thicker than the gaps of at least one basket in the plan. If a catch is short though a basket was working in the autumn's current, and the dams aren't to blame, the advice goes by the lost catches that were stranded in that year. If they would have brought its catch up to the goal, it's about stranding, and otherwise it's that eels follow the current. This is a rule of thumb, since nobody can know that those eels would have met a basket.
 
 ## What's proved
 
@@ -63,7 +63,7 @@ These hold for any plan and any weather, whenever the code returns. It isn't pro
 - **The table and the verdict** (outcome, challenge). A run has the plan and the challenge that it was given, and each year's figures are the count of that year's journeys. It wins exactly when those eels meet all three goals in every year. Otherwise it names the first goal missed in the first year that missed one. Putting these on the page is only tested.
 - **The map** (marks). A cell's caught and stranded marks count just the eels that ended that way in that cell and period, and they add up to the period's counts. Painting them is only tested.
 - **Building** (site, plan). The days spent and the days left always add up to 40, and neither is negative. A change that its place allows is built exactly when there are days for it, and touches no other cell. One that's refused changes nothing. What each work costs is only tested.
-- **Advice** (advice). The advice that dams stopped the water is chosen exactly when the catch was short, the plan has a basket, and no water is running as that year ends. Its seasons are exactly those of that year in which none ran.
+- **Advice** (advice). The advice that dams stopped the water is chosen exactly when the catch was short, the plan has a basket, and no water is running as that year ends. Its seasons are exactly those of that year in which none ran. Otherwise a short catch is blamed on stranding or on the current exactly when a basket was working in the autumn's current. It's stranding if that year's stranded lost catches would have made up the catch, so you're never told then that eels follow the current. How much current a basket has is only tested.
 
 ## What's only tested
 

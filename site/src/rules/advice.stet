@@ -1,6 +1,7 @@
 // Explains why a year missed a goal, and what might help.
 import ./calendar { Period, Season }
 import ./challenge { Miss }
+import ./eel
 import ./grid { Cell }
 import ./outcome { Outcome }
 import ./tally { Tally, meets }
@@ -114,10 +115,23 @@ fn for_poor_catch(run: Outcome, year: Int) -> Advice {
   }
 
   if in_current.all(cell => run.world.plan.at(cell).has_drowned_basket(level)) {
-    :fish_shallows
-  } else {
-    :draw_current
+    return :fish_shallows
   }
+
+  // This is a rule of thumb, since nobody can know that those eels would have met a basket.
+  possible = run.years[year].large_caught + count_lost_catches(run, calendar.year(year))
+  if possible >= run.challenge.least_catch { :mend_shallows } else { :draw_current }
+}
+
+fn count_lost_catches(run: Outcome, period: Period) -> Int {
+  claim result == lost_catches(run, period)
+
+  gap = run.world.plan.finest_gap() else return 0
+  run.journeys.count(one => {
+    tally.ends_in(one, period, :stranded)
+      and eel.is_large(one.girth)
+      and not eel.slips_through(one.girth, gap)
+  })
 }
 
 // The river never runs dry by itself, so only dams can shut the way to the sea.

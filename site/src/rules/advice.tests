@@ -90,6 +90,15 @@ test "stranding isn't blamed if too few of the stranded eels were lost catches" 
   expect verdict(:marsh, [(3, 3, :set_basket(5))]) == (1, 23, Advice.draw_current.text())
 }
 
+// The year is three short, and of its stranded eels two are 7 cm thick and one is 6 cm.
+test "any basket in the plan can make an eel a lost catch, even one that's out of the current" {
+  works: List<(Int, Int, Change)> = [taller_dam, (8, 3, :set_basket(6)), (17, 11, :cut(1))]
+  expect verdict(:generations, works + [(17, 11, :set_basket(6))])
+    == (1, 17, Advice.draw_current.text())
+  expect verdict(:generations, works + [(17, 11, :set_basket(5))])
+    == (1, 17, Advice.mend_shallows.text())
+}
+
 expect in_words([:spring]) == "spring"
 
 // Walks out from the lake over ground that's under water, without working out any current.

@@ -1,6 +1,6 @@
 // Everything that the player has built.
 import ./grid { Cell, cell_count }
-import ./site { Change, Refusal, Site }
+import ./site { Change, Gap, Refusal, Site }
 import ./wetland
 
 pub const work_days = 40
@@ -50,5 +50,20 @@ pub fn Plan.price(self, cell: Cell, change: Change) -> Int? {
 }
 
 pub fn Plan.baskets(self) -> List<Cell> {
+  claim every cell: Cell { result.has(cell) == (@at(cell).basket is not none) }
+
   List.filled_by(cell_count, i => Cell(i)).filter(cell => @at(cell).basket is not none)
+}
+
+// An eel that slips through this gap would slip through every basket. It's none with no basket.
+pub fn Plan.finest_gap(self) -> Gap? {
+  claim if result is not none {
+    any cell: Cell { @at(cell).basket == result }
+  }
+
+  claim every cell: Cell {
+    if @at(cell).basket is some(gap) { result is some(finest) and finest <= gap }
+  }
+
+  @sites.filter_map(one => one.basket).min()
 }
