@@ -113,6 +113,7 @@ test "three pins on a cell in the top row all keep their numbers on the map"
   tab = open_game()
   tab.click("4. The big wet")
   player.build_deep_basket(tab, 9, 0)
+  player.build_spare_basket(tab)
   run_to_end(tab)
 
   // A number is 14 units tall.
@@ -124,10 +125,12 @@ test "three pins on a cell in the top row all keep their numbers on the map"
 test "a pin isn't painted over the number of one on a cell nearby"
     with Lettering = BlankLettering {} {
   set_time_limit(120s)
-  plan = samples.built([
-    (11, 0, :cut(0)), (11, 0, :set_basket(5)), (11, 2, :cut(0)), (11, 2, :set_basket(6)),
-    (2, 3, :cut(0)), (17, 6, :raise(3)), (10, 8, :raise(3)),
-  ])
+  plan = samples.built(
+    samples.spare_basket + [
+      (11, 0, :cut(0)), (11, 0, :set_basket(5)), (11, 2, :cut(0)), (11, 2, :set_basket(6)),
+      (2, 3, :cut(0)), (17, 6, :raise(3)), (10, 8, :raise(3)),
+    ]
+  )
   run = Outcome(plan, :generations)
   tab = open_game()
   tab.store(:local, "plan", json.encode(blueprint.draw_up(plan)))

@@ -40,6 +40,12 @@ pub fn pin_under(tab: BrowserTab, x: F64, y: F64) -> Text {
   pin_kind(tab.color_at(css("canvas"), x * scale, y * scale))
 }
 
+// A flooded flat is as green as it's blue, unless a glow lies over it. This looks just above a pin.
+pub fn flat_glows(tab: BrowserTab, column: Int, row: Int) -> Bool {
+  seen = color(tab, column, row, lift: 16)
+  seen.b > seen.g + 30
+}
+
 // How many units the ink spans across the middle of a pin, staying clear of its rim.
 pub fn ink_width(tab: BrowserTab, column: Int, row: Int, lift: Int) -> Int {
   (x, y) = pixel(tab, column, row, lift: lift)
@@ -138,6 +144,16 @@ pub fn build_deep_basket(tab: BrowserTab, column: Int, row: Int) {
   tab.click("Basket")
   tab.type("Gap width", "4")
   click_cell(tab, column, row)
+}
+
+// This is samples.spare_basket.
+pub fn build_spare_basket(tab: BrowserTab) {
+  tab.click("Channel")
+  tab.click("Shallow")
+  click_cell(tab, 0, 12)
+  tab.click("Basket")
+  tab.type("Gap width", "1")
+  click_cell(tab, 0, 12)
 }
 
 pub fn run_to_end(tab: BrowserTab) {

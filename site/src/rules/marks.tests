@@ -1,4 +1,5 @@
 import ./calendar { Weather }
+import ./challenge { Challenge }
 import ./grid { cell_at }
 import ./migration
 import ./samples
@@ -44,10 +45,29 @@ test "an eel that slipped through a working basket wasn't swept past it" {
 }
 
 test "a sweep is shown in the season of its flood, even if the eel gets to sea later" {
-  swept = calendar.Season.all.map(
-    season => marks([], :stormy, period: calendar.season(0, season)).swept.sum()
-  )
+  swept = calendar.Season.all.map(season => {
+    marks(samples.spare_basket, :stormy, period: calendar.season(0, season)).swept.sum()
+  })
+
   expect swept.map(count => count > 0) == [false, true, false, false]
+}
+
+// The eels that were swept past in all of "The big wet", and those of them at (6, 5).
+fn swept_in_big_wet(works: [(Int, Int, Change)]) -> (Int, Int) {
+  world = World(samples.built(works), Challenge.flood.years())
+  swept = Marks(world, migration.journeys(world), Period { start: 0, end: world.end() }).swept
+  (swept.sum(), swept[cell_at(6, 5)])
+}
+
+test "only an eel that one of the plan's baskets could hold is swept past" {
+  short_cut: List<(Int, Int, Change)> = [(5, 5, :cut(0)), (6, 5, :cut(0)), (7, 5, :cut(0))]
+  expect swept_in_big_wet([]) == (0, 0)
+  expect swept_in_big_wet(short_cut + [(6, 5, :set_basket(5))]) == (32, 17)
+  expect swept_in_big_wet(short_cut + [(6, 5, :set_basket(6)), (3, 3, :set_basket(4))]) == (36, 26)
+}
+
+test "small eels are swept past too, if a basket anywhere is fine enough to hold them" {
+  expect swept_in_big_wet(samples.spare_basket) == (79, 0)
 }
 
 // The README's rule for who is swept past, where and when, followed word by word.

@@ -3,6 +3,9 @@ import ./grid { Cell }
 import ./plan { Plan }
 import ./site { Change }
 
+// A basket that could hold any eel, in a corner that no water reaches. It changes no journey.
+pub const spare_basket: List<(Int, Int, Change)> = [(0, 12, :cut(1)), (0, 12, :set_basket(1))]
+
 // Builds whatever isn't refused, as a player who clicked at random would.
 pub fn scattered(changes: [(Cell, Change)]) -> Plan {
   var plan = Plan()
