@@ -43,9 +43,7 @@ fn in_words(seasons: [Season]) -> Text {
 // the ones that were stranded in the period.
 spec fn lost_catches(run: Outcome, period: Period) -> Int {
   run.journeys.count(one => {
-    meets(one, :stranded, period) and one.girth >= 5 and any cell: Cell {
-      run.world.plan.at(cell).basket is some(gap) and one.girth > gap
-    }
+    meets(one, :stranded, period) and one.girth >= 5 and run.world.plan.could_hold(one.girth)
   })
 }
 

@@ -22,6 +22,12 @@ pub fn Marks.new(world: World, journeys: [Journey], period: Period) -> Marks {
       and result.stranded[cell] == ended_at(cell, journeys, period, :stranded)
   }
 
+  // The harm: no eel is marked as swept past if it would slip through every basket. This holds for
+  // any list of eels, so a list of just such eels gets no marks.
+  claim every count in result.swept { count >= 0 }
+  claim result.swept.sum()
+    <= journeys.count(one => one.fate() == :escaped and world.plan.could_hold(one.girth))
+
   Marks {
     caught: endings(journeys, period, :caught),
     stranded: endings(journeys, period, :stranded),

@@ -73,7 +73,9 @@ test "small eels are swept past too, if a basket anywhere is fine enough to hold
 // The README's rule for who is swept past, where and when, followed word by word.
 fn plain_sweeps(world: World, journeys: [Journey], period: Period) -> List<Int> {
   var counts = List.filled(cell_count, 0)
+  gaps = world.plan.baskets().filter_map(cell => world.plan.at(cell).basket)
   for one in journeys.filter(one => one.fate() == :escaped) {
+    if not gaps.any(gap => one.girth > gap) { continue }
     visits = List.filled_by(one.moves.size, i => {
       (cell, tick) = (one.moves[i].to, one.entered + i)
       Visit { cell, tick, site: world.plan.at(cell), is_flood: world.level(tick) == :flood }
@@ -97,17 +99,21 @@ fn plain_sweeps(world: World, journeys: [Journey], period: Period) -> List<Int> 
 data Visit { cell: Cell, tick: Int, site: Site, is_flood: Bool }
 
 // Each plan starts with a dam and a deep basket on one route, so that some eels cross both.
+// A second basket, which no eel meets, may be finer or wider.
 test "the swept marks agree with a plain reading of the rule" (
   crest: Crest,
   gap: Gap,
+  spare_gap: Gap?,
   others: List<(Cell, Change)>,
   is_stormy: Bool,
 ) {
-  works: List<(Cell, Change)> = [
+  var works: List<(Cell, Change)> = [
     (cell_at(3, 3), :raise(crest)),
     (cell_at(9, 3), :cut(0)),
     (cell_at(9, 3), :set_basket(gap)),
+    (cell_at(0, 12), :cut(1)),
   ]
+  if spare_gap is some(spare) { works.push((cell_at(0, 12), :set_basket(spare))) }
   world = World(samples.scattered(works + others), [if is_stormy { :stormy } else { :flood }])
   journeys = migration.journeys(world)
   for season in calendar.Season.all {

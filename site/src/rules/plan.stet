@@ -55,6 +55,11 @@ pub fn Plan.baskets(self) -> List<Cell> {
   List.filled_by(cell_count, i => Cell(i)).filter(cell => @at(cell).basket is not none)
 }
 
+// Whether an eel this thick is thicker than the gaps of at least one basket, wherever that is.
+pub spec fn Plan.could_hold(self, girth: Int) -> Bool {
+  any cell: Cell { @at(cell).basket is some(gap) and girth > gap }
+}
+
 // An eel that slips through this gap would slip through every basket. It's none with no basket.
 pub fn Plan.finest_gap(self) -> Gap? {
   claim if result is not none {
