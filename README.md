@@ -14,10 +14,9 @@ It's written in Stet, whose pages are experimental. This one has only been tried
 
 The brief doesn't settle these. Places are (column, row), counted from 0.
 
-1. **Should an eel be swept past when no basket could have held it?** It is now, even if it's small or the plan has no basket. Counting only eels that a basket would have held would show what the flood really cost.
-2. **Should a dam hold water back?** It doesn't now, so a stretch that's dammed at both ends is dry, and a cut-off pool empties at once. Real weirs make ponds, but adding them would change the challenges' results.
-3. **Should a shallow channel replace a deep one that it's dragged across?** It does now, as a low dam replaces a taller one. Undo brings it back. The drag could skip those cells instead.
-4. **Do the works have to outlast a browser's crash?** A browser that's killed can lose the last minute's saves. Stet has a safer kind of storage, but today's saves would have to be moved to it.
+1. **Should a dam hold water back?** It doesn't now, so a stretch that's dammed at both ends is dry, and a cut-off pool empties at once. Real weirs make ponds, but adding them would change the challenges' results.
+2. **Should a shallow channel replace a deep one that it's dragged across?** It does now, as a low dam replaces a taller one. Undo brings it back. The drag could skip those cells instead.
+3. **Do the works have to outlast a browser's crash?** A browser that's killed can lose the last minute's saves. Stet has a safer kind of storage, but today's saves would have to be moved to it.
 
 ## How to play
 
@@ -40,7 +39,7 @@ These were decided here.
 - Eels are 2 to 7 cm thick, and large from 5 cm. One that's exactly as thick as a gap slips through.
 - Eels wait in still water and linger among reeds. One is stranded if the place that it's in goes dry.
 - A basket sits in the creek or a channel, and never in the river. A flood goes over every dam, and over a basket in a deep channel.
-- An eel is *swept past* if it escapes without meeting a working basket, and a flood took it over a basket, a dam or the flats. That's a mark on the map, and not a fifth count. The mark goes on the first such basket, or else the first dam, or else the first flat.
+- An eel is *swept past* if it escapes without meeting a working basket, a flood took it over a basket, a dam or the flats, and it's thicker than the gaps of at least one basket in the plan. So a plan with no basket has none, and a small eel counts if a basket is fine enough to hold it. That's a mark on the map, and not a fifth count. The mark goes on the first such basket, or else the first dam, or else the first flat.
 - 150 eels enter in a year. If fewer than 30 large ones reach the sea, fewer enter in the next, down to half.
 - There are 40 work days, and removing something gives its days back.
 - The same works always get the same result.
@@ -61,7 +60,7 @@ These hold for any plan and any weather, whenever the code returns. It isn't pro
 - **Counting** (tally). At any moment, each eel that has entered is under exactly one of the four headings. Each figure for a period counts just the eels whose own moves put them there, as large from 5 cm and small below that. None is lost or counted again where two periods meet.
 - **Breeding** (migration). 150 eels enter in the first year, and after any year in which 30 or more large ones reached the sea. In any other year, from 75 to 149 do.
 - **The table and the verdict** (outcome, challenge). A run has the plan and the challenge that it was given, and each year's figures are the count of that year's journeys. It wins exactly when those eels meet all three goals in every year. Otherwise it names the first goal missed in the first year that missed one. Putting these on the page is only tested.
-- **The map** (marks). A cell's caught and stranded marks count just the eels that ended that way in that cell and period, and they add up to the period's counts. Painting them is only tested.
+- **The map** (marks). A cell's caught and stranded marks count just the eels that ended that way in that cell and period, and they add up to the period's counts. There are never more swept marks than escaped eels that some basket in the plan could hold, so eels that would slip through every basket get none. Painting the marks is only tested.
 - **Building** (site, plan). The days spent and the days left always add up to 40, and neither is negative. A change that its place allows is built exactly when there are days for it, and touches no other cell. One that's refused changes nothing. What each work costs is only tested.
 - **Advice** (advice). The advice that dams stopped the water is chosen exactly when the catch was short, the plan has a basket, and no water is running as that year ends. Its seasons are exactly those of that year in which none ran. Otherwise a short catch is blamed on stranding or on the current exactly when a basket was working in the autumn's current. It's stranding if that year's stranded lost catches would have made up the catch, so you're never told then that eels follow the current. How much current a basket has is only tested.
 
@@ -72,7 +71,7 @@ These hold for any plan and any weather, whenever the code returns. It isn't pro
 - That the generator is fair, so that eels really do divide as the water does, and linger for three ticks in four among reeds.
 - The eels' sizes, each season's share of them, and just how many come after a lack of breeders.
 - Which changes each kind of place allows, and how many days each takes.
-- Which eels are swept past, and where. That's compared with a plain reading of the rule, on drawn plans.
+- Which of the eels that a basket could hold are swept past, and where and when. That's compared with a plain reading of the rule, on drawn plans.
 - Which of the other advice is given, and how any advice is put into words.
 - That each challenge can be won.
 - All that the page draws and does, including drags, keys, touch, undo and saving, and that it shows the run of the chosen challenge. The tests read the table, the verdict, the canvas's colors, and each pin's number, kind and place. That pins and tags keep clear of each other is tested on drawn crowds of up to four cells' pins, or ten baskets. The tests take a number as it's handed to the canvas, and check that one leaves ink, but don't make out its digits from the pixels.

@@ -48,9 +48,15 @@ fn endings(journeys: [Journey], period: Period, fate: Fate) -> List<Int> {
   counts
 }
 
+// A flood only cost the player those eels that one of their baskets could have held.
 fn sweeps(world: World, journeys: [Journey], period: Period) -> List<Int> {
+  claim result.sum()
+    <= journeys.count(one => one.fate() == :escaped and world.plan.could_hold(one.girth))
+
   var counts = List.filled(cell_count, 0)
+  gap = world.plan.finest_gap() else return counts
   for one in journeys {
+    if eel.slips_through(one.girth, gap) { continue }
     if swept_at(world, one) is some(sweep) and period.start <= sweep.tick < period.end {
       counts[sweep.cell] += 1
     }

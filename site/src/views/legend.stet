@@ -7,7 +7,7 @@ pub view Legend(marks: Marks) {
     <li><i class="stranded"></i>"{marks.stranded.sum()} stranded"</li>
     <li
       tabindex="0"
-      data-tip="A flood took these over a basket, a dam or the flats. They count as escaped once they reach the sea."
+      data-tip="A flood took these over a basket, a dam or the flats. Only eels thick enough for one of your baskets to hold are marked. They count as escaped once they reach the sea."
     >
       <i class="swept"></i>"{marks.swept.sum()} swept past by floods"
     </li>
