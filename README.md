@@ -10,14 +10,6 @@ It's inspired by the eel channels of the Gunditjmara people at Budj Bim, in Aust
 
 It's written in Stet, whose pages are experimental. This one has only been tried in Chromium.
 
-## Open questions
-
-The brief doesn't settle these. Places are (column, row), counted from 0.
-
-1. **Should a dam hold water back?** It doesn't now, so a stretch that's dammed at both ends is dry, and a cut-off pool empties at once. Real weirs make ponds, but adding them would change the challenges' results.
-2. **Should a shallow channel replace a deep one that it's dragged across?** It does now, as a low dam replaces a taller one. Undo brings it back. The drag could skip those cells instead.
-3. **Do the works have to outlast a browser's crash?** A browser that's killed can lose the last minute's saves. Stet has a safer kind of storage, but today's saves would have to be moved to it.
-
 ## How to play
 
 1. Pick a tool, and click or drag on the map. The arrow keys and Enter work too, Escape gives up a drag, and Ctrl+Z undoes.
@@ -35,19 +27,22 @@ These come from the brief.
 
 These were decided here.
 
-- Water covers all the lower ground that it can reach from the lake or the sea. A dam closes or slows a route, but doesn't raise the water behind it.
+- Water covers all the lower ground that it can reach from the lake or the sea. A dam closes or slows a route, but holds no water back, for now. So a stretch that's dammed at both ends is dry, and a pool that's cut off empties at once.
 - Eels are 2 to 7 cm thick, and large from 5 cm. One that's exactly as thick as a gap slips through.
 - Eels wait in still water and linger among reeds. One is stranded if the place that it's in goes dry.
 - A basket sits in the creek or a channel, and never in the river. A flood goes over every dam, and over a basket in a deep channel.
 - An eel is *swept past* if it escapes without meeting a working basket, a flood took it over a basket, a dam or the flats, and it's thicker than the gaps of at least one basket in the plan. So a plan with no basket has none, and a small eel counts if a basket is fine enough to hold it. That's a mark on the map, and not a fifth count. The mark goes on the first such basket, or else the first dam, or else the first flat.
 - 150 eels enter in a year. If fewer than 30 large ones reach the sea, fewer enter in the next, down to half.
 - There are 40 work days, and removing something gives its days back.
+- A shallow channel replaces a deep one that it's dragged across, as a low dam replaces a taller one. Undo brings it back.
 - The same works always get the same result.
 - A drag belongs to the pointer that began it. Other presses, Enter and Space are ignored until it ends.
+- Works are saved in the browser's local storage, so a browser's crash may lose the last minute's work.
 - Every tab shares one plan. A tab takes the newest before it changes anything, and can't undo another tab's work.
 - A pin or a basket's tag moves aside if it would cover another's text. The map scrolls to follow the arrow keys.
 - A loss gets advice on the first goal that was missed. If that's a short catch, the plan has a basket, and the year ends with no way for water to get from the lake to the sea, the advice says that the dams stopped all the water and left eels waiting. It names each season of that year in which they did, and suggests removing a dam or cutting a way around it.
 - A *lost catch* is a large eel that's thicker than the gaps of at least one basket in the plan. If a catch is short though a basket was working in the autumn's current, and the dams aren't to blame, the advice goes by the lost catches that were stranded in that year. If they would have brought its catch up to the goal, it's about stranding, and otherwise it's that eels follow the current. This is a rule of thumb, since nobody can know that those eels would have met a basket.
+- The advice on too few breeders needn't mention a dam, even if one was the cause.
 
 ## What's proved
 
