@@ -55,7 +55,7 @@ These hold for any plan and any weather, whenever the code returns. It isn't pro
 - **Counting** (tally). At any moment, each eel that has entered is under exactly one of the four headings. Each figure for a period counts just the eels whose own moves put them there, as large from 5 cm and small below that. None is lost or counted again where two periods meet.
 - **Breeding** (migration). 150 eels enter in the first year, and after any year in which 30 or more large ones reached the sea. In any other year, from 75 to 149 do.
 - **The table and the verdict** (outcome, challenge). A run has the plan and the challenge that it was given, and each year's figures are the count of that year's journeys. It wins exactly when those eels meet all three goals in every year. Otherwise it names the first goal missed in the first year that missed one. Putting these on the page is only tested.
-- **The map** (marks). A cell's caught and stranded marks count just the eels that ended that way in that cell and period, and they add up to the period's counts. There are never more swept marks than escaped eels that some basket in the plan could hold, so eels that would slip through every basket get none. Painting the marks is only tested.
+- **The map** (marks). A cell's caught and stranded marks count just the eels that ended that way in that cell and period, and they add up to the period's counts. No eel is marked as swept past if it would slip through every basket. A cell's swept mark counts all the others that a flood was found to have taken there in that period. Finding those, and painting the marks, are only tested.
 - **Building** (site, plan). The days spent and the days left always add up to 40, and neither is negative. A change that its place allows is built exactly when there are days for it, and touches no other cell. One that's refused changes nothing. What each work costs is only tested.
 - **Advice** (advice). The advice that dams stopped the water is chosen exactly when the catch was short, the plan has a basket, and no water is running as that year ends. Its seasons are exactly those of that year in which none ran. Otherwise a short catch is blamed on stranding or on the current exactly when a basket was working in the autumn's current. It's stranding if that year's stranded lost catches would have made up the catch, so you're never told then that eels follow the current. How much current a basket has is only tested.
 
@@ -66,7 +66,7 @@ These hold for any plan and any weather, whenever the code returns. It isn't pro
 - That the generator is fair, so that eels really do divide as the water does, and linger for three ticks in four among reeds.
 - The eels' sizes, each season's share of them, and just how many come after a lack of breeders.
 - Which changes each kind of place allows, and how many days each takes.
-- Which of the eels that a basket could hold are swept past, and where and when. That's compared with a plain reading of the rule, on drawn plans.
+- Which eels a flood took past the baskets, and where and when. That's compared with a plain reading of the rule, on drawn plans.
 - Which of the other advice is given, and how any advice is put into words.
 - That each challenge can be won.
 - All that the page draws and does, including drags, keys, touch, undo and saving, and that it shows the run of the chosen challenge. The tests read the table, the verdict, the canvas's colors, and each pin's number, kind and place. That pins and tags keep clear of each other is tested on drawn crowds of up to four cells' pins, or ten baskets. The tests take a number as it's handed to the canvas, and check that one leaves ink, but don't make out its digits from the pixels.

@@ -13,6 +13,15 @@ pub spec fn ended_at(cell: Cell, journeys: [Journey], period: Period, fate: Fate
   journeys.count(one => meets(one, fate, period) and one.moves[one.moves.size - 1].to == cell)
 }
 
+spec fn swept_past(cell: Cell, world: World, journeys: [Journey], period: Period) -> Int {
+  journeys.count(one => {
+    world.plan.could_hold(one.girth)
+      and swept_at(world, one) is some(sweep)
+      and sweep.cell == cell
+      and period.start <= sweep.tick < period.end
+  })
+}
+
 pub fn Marks.new(world: World, journeys: [Journey], period: Period) -> Marks {
   claim result.caught.sum() == Tally(journeys, period).caught()
   claim result.stranded.sum() == Tally(journeys, period).stranded
@@ -20,6 +29,11 @@ pub fn Marks.new(world: World, journeys: [Journey], period: Period) -> Marks {
   claim every cell: Cell {
     result.caught[cell] == ended_at(cell, journeys, period, :caught)
       and result.stranded[cell] == ended_at(cell, journeys, period, :stranded)
+  }
+
+  claim result.swept.size == cell_count
+  claim every cell: Cell {
+    result.swept[cell] == swept_past(cell, world, journeys, period)
   }
 
   // The harm: no eel is marked as swept past if it would slip through every basket. This holds for
@@ -50,6 +64,8 @@ fn endings(journeys: [Journey], period: Period, fate: Fate) -> List<Int> {
 
 // A flood only cost the player those eels that one of their baskets could have held.
 fn sweeps(world: World, journeys: [Journey], period: Period) -> List<Int> {
+  claim result.size == cell_count
+  claim every cell: Cell { result[cell] == swept_past(cell, world, journeys, period) }
   claim result.sum()
     <= journeys.count(one => one.fate() == :escaped and world.plan.could_hold(one.girth))
 
