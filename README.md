@@ -1,6 +1,6 @@
 # Stone Channels for Eels
 
-A game for learners, drawn on a 2D canvas. You cut channels, raise low stone dams and set woven baskets, and then watch years of flood and drought pass. The aim is a steady catch of large eels, while enough go free to breed.
+A game for learners, drawn on a 2D canvas. You cut channels, raise low stone dams, set woven baskets and dig holding ponds, and then watch years of flood and drought pass. The aim is a steady catch of large eels, while enough go free to breed.
 
 It's inspired by the eel channels of the Gunditjmara people at Budj Bim, in Australia. The wetland and its numbers are invented. The game wasn't made with the Gunditjmara, and doesn't speak for them.
 
@@ -14,8 +14,8 @@ It's written in Stet, whose pages are experimental. This one has only been tried
 
 1. Pick a tool, and click or drag on the map. The arrow keys and Enter work too, Escape gives up a drag, and Ctrl+Z undoes.
 2. Look at your plan in drought, low water, high water and flood.
-3. Let the years pass. Pick any season to see where eels were caught, stranded or swept past.
-4. Meet all three goals in every year to win. There are six challenges, and your works carry on from one to the next. They're kept in the browser.
+3. Let the years pass. Pick any season to see where eels were caught, stranded, swept past or lost from ponds.
+4. Meet every goal in every year to win. There are eight challenges, and your works carry on from one to the next. They're kept in the browser.
 
 ## The rules
 
@@ -43,6 +43,26 @@ These were decided here.
 - A loss gets advice on the first goal that was missed. If that's a short catch, the plan has a basket, and the year ends with no way for water to get from the lake to the sea, the advice says that the dams stopped all the water and left eels waiting. It names each season of that year in which they did, and suggests removing a dam or cutting a way around it.
 - A *lost catch* is a large eel that's thicker than the gaps of at least one basket in the plan. If a catch is short though a basket was working in the autumn's current, and the dams aren't to blame, the advice goes by the lost catches that were stranded in that year. If they would have brought its catch up to the goal, it's about stranding, and otherwise it's that eels follow the current. This is a rule of thumb, since nobody can know that those eels would have met a basket.
 - The advice on too few breeders needn't mention a dam, even if one was the cause.
+
+### Ponds and meals
+
+These must always hold.
+
+- At each season's end, every large eel caught so far is exactly one of eaten, shared, died, washed out or in a pond.
+- No pond holds more than 10, or any eel while it's dry or flooded.
+- Nobody goes hungry in a season that shares an eel, or ends with one stored.
+
+These are the owner's rules.
+
+- Ponds are dug one at a time, on marsh or flats for 3 days, or on a stony rise for 6. A pond shares its cell with no other work. It changes no water and no eel's journey.
+- A pond is *flooded* while its own cell is wet, *dry* while neither that nor any touching cell is, and otherwise *sound*. As a season begins, the eels in a dry pond die, and those in a flooded one are washed out.
+- People need 6 large eels a season. As each season ends, in every challenge, each basket's large catch goes into the sound ponds that touch it. People eat up to 6 of what's left, and the rest is shared with neighbors. Then they take what they still need from any ponds. Small eels are never stored or eaten.
+- Baskets and ponds go in reading order, and each pond is filled, or emptied, before the next. Ponds start empty, and keep their eels from year to year.
+- A stored eel stays counted as caught, at its basket. One that dies in a pond also adds to that year's waste. One that's washed out is neither waste nor a breeder.
+- "Food all year" and "The lean years" have a fourth goal, judged after the others in each year: people eat 6 in every season but the first year's summer.
+- Missing it names the year's first hungry season. The advice is the first that applies, from the run's start to that season's end. If eels died in ponds, dig beside water that lasts. If they were washed out, dig on higher ground. If they were shared, dig a pond beside a basket. Otherwise, catch more.
+- Too much waste gets the first of those if that year's pond deaths outnumber its stranded eels, and also its small catch.
+- Meals are shown in those two challenges, or with a pond in the plan.
 
 ## What's proved
 
