@@ -17,6 +17,7 @@ pub fn draw_up(plan: Plan) -> Blueprint {
     if built.stonework is :channel(bed) { steps.push(Step { cell, change: :cut(bed) }) }
     if built.stonework is :dam(crest) { steps.push(Step { cell, change: :raise(crest) }) }
     if built.basket is some(gap) { steps.push(Step { cell, change: :set_basket(gap) }) }
+    if built.has_pond { steps.push(Step { cell, change: :dig_pond }) }
   }
 
   Blueprint { steps }

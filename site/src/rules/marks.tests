@@ -88,7 +88,10 @@ fn plain_sweeps(world: World, journeys: [Journey], period: Period) -> List<Int> 
 
     in_flood = visits.filter(visit => visit.is_flood)
     at_dams = in_flood.filter(visit => visit.site.stonework is :dam(_))
-    on_flats = in_flood.filter(visit => visit.site == Site { ground: :flat })
+    on_flats = in_flood.filter(visit => {
+      Site { ..visit.site, has_pond: false } == Site { ground: :flat }
+    })
+
     first = (at_baskets + at_dams + on_flats).first() else continue
     if period.start <= first.tick < period.end { counts[first.cell] += 1 }
   }

@@ -55,6 +55,13 @@ pub fn Plan.baskets(self) -> List<Cell> {
   List.filled_by(cell_count, i => Cell(i)).filter(cell => @at(cell).basket is not none)
 }
 
+// They're in reading order.
+pub fn Plan.ponds(self) -> List<Cell> {
+  claim every cell: Cell { result.has(cell) == @at(cell).has_pond }
+
+  List.filled_by(cell_count, i => Cell(i)).filter(cell => @at(cell).has_pond)
+}
+
 // Whether an eel this thick is thicker than the gaps of at least one basket, wherever that is.
 pub spec fn Plan.could_hold(self, girth: Int) -> Bool {
   any cell: Cell { @at(cell).basket is some(gap) and girth > gap }

@@ -48,3 +48,33 @@ test "the last work day can be spent, and no more" {
   expect plan.days_left() == 0
   expect plan.apply(creek, :cut(0)) fails Refusal.no_work_left
 }
+
+test "a pond takes 3 days on marsh or flats and 6 on a stony rise, and clearing gives them back" {
+  var plan = Plan()
+  plan.apply(cell_at(4, 4), :dig_pond)
+  expect plan.days_left() == 34
+  plan.apply(cell_at(3, 2), :dig_pond)
+  expect plan.days_left() == 31
+  plan.apply(cell_at(10, 8), :dig_pond)
+  expect plan.days_left() == 28
+  expect plan.ponds() == [cell_at(3, 2), cell_at(4, 4), cell_at(10, 8)]
+  plan.apply(cell_at(4, 4), :clear)
+  expect plan.days_left() == 34 and plan.at(cell_at(4, 4)) == Site { ground: :rise }
+}
+
+test "a pond needs bare land, and nothing can be built on it" {
+  var plan = Plan()
+  expect plan.apply(lake, :dig_pond) fails Refusal.open_water
+  expect plan.apply(creek, :dig_pond) fails Refusal.needs_land
+  expect plan.apply(river, :dig_pond) fails Refusal.needs_land
+  plan.apply(rise, :cut(1))
+  expect plan.apply(rise, :dig_pond) fails Refusal.occupied
+  plan.apply(cell_at(9, 1), :raise(3))
+  expect plan.apply(cell_at(9, 1), :dig_pond) fails Refusal.occupied
+  for cell in [cell_at(4, 4), cell_at(10, 8)] {
+    plan.apply(cell, :dig_pond)
+    for change in [Change.cut(0), :raise(3), :set_basket(4), :dig_pond] {
+      expect plan.apply(cell, change) fails Refusal.occupied
+    }
+  }
+}

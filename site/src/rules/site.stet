@@ -17,7 +17,7 @@ pub type Crest = Int where 2 <= it <= 3
 pub type Gap = Int where 1 <= it <= 6
 
 pub type Stonework = untouched | channel(Bed) | dam(Crest)
-pub type Change = cut(Bed) | raise(Crest) | set_basket(Gap) | clear
+pub type Change = cut(Bed) | raise(Crest) | set_basket(Gap) | dig_pond | clear
 pub Change is Json
 
 pub table Refusal | reason: Str {
@@ -26,11 +26,20 @@ pub table Refusal | reason: Str {
   high_enough     | "This ground is already as high as that dam would be."
   needs_channel   | "A basket needs a creek or a channel to sit in."
   river_too_wide  | "The river is too wide for a basket. Use the creek, or cut a channel."
+  needs_land      | "A pond needs marsh, flats or a stony rise. Dig it beside the water."
   occupied        | "Something else is built here. Remove it first."
   no_work_left    | "There aren't enough work days left. Remove something to get its days back."
 }
 
-pub data Site { ground: Ground, stonework: Stonework = :untouched, basket: Gap? = none }
+// A pond isn't stonework, since the water and the eels go by as if it weren't there.
+pub data Site {
+  ground: Ground,
+  stonework: Stonework = :untouched,
+  basket: Gap? = none,
+  has_pond: Bool = false,
+}
+
+pub fn pond_cost(ground: Ground) -> Int { if ground == :rise { 6 } else { 3 } }
 
 // The height that water has to top to cover this site.
 pub fn Site.floor(self) -> Height {
@@ -45,6 +54,7 @@ pub fn Site.floor(self) -> Height {
 pub fn Site.cost(self) -> Int {
   claim 0 <= result <= 8
 
+  if @has_pond { return pond_cost(@ground) }
   (@floor() - @ground.height).abs() + (if @basket is none { 0 } else { basket_cost })
 }
 
@@ -56,8 +66,14 @@ pub fn Site.has_drowned_basket(self, level: Level) -> Bool {
   @basket is not none and level.height - @floor() > basket_height
 }
 
-// Channels go down, dams go up, and baskets sit in a creek or a channel.
+pub fn Site.is_bare(self) -> Bool { self == Site { ground: @ground } }
+
+// Channels go down, dams go up, baskets sit in a creek or a channel, and a pond is alone on land.
 pub fn Site.is_sound(self) -> Bool {
+  if @has_pond {
+    return @ground is :marsh | :flat | :rise and @stonework == :untouched and @basket is none
+  }
+
   match @stonework {
     :untouched => @basket is none or @ground == :creek
     :channel(bed) => bed < @ground.height
@@ -65,7 +81,7 @@ pub fn Site.is_sound(self) -> Bool {
   }
 }
 
-// Clearing takes away the basket if there's one, and otherwise the stonework.
+// Clearing takes away the basket if there's one, and otherwise the stonework or the pond.
 pub fn Site.after(self, change: Change) -> Site fails Refusal {
   claim if succeeds { result.ground == @ground }
   claim if succeeds and @is_sound() { result.is_sound() }
@@ -74,12 +90,22 @@ pub fn Site.after(self, change: Change) -> Site fails Refusal {
       :cut(bed) => result.floor() == bed and result.basket == @basket
       :raise(crest) => result.floor() == crest
       :set_basket(gap) => result.basket == gap and result.floor() == @floor()
+      :dig_pond => result == Site { ..self, has_pond: true }
       :clear => result.basket is none
+        and result.has_pond == (@has_pond and @basket is not none)
         and result.floor() == (if @basket is none { @ground.height } else { @floor() })
     }
   }
 
+  claim if change == :dig_pond {
+    succeeds == (@ground is :marsh | :flat | :rise
+      and @stonework == :untouched and @basket is none and not @has_pond)
+  }
+
+  claim if @has_pond { succeeds == (change == :clear) }
+
   if change != :clear and @ground is :lake | :sea { fail Refusal.open_water }
+  if change != :clear and @has_pond { fail Refusal.occupied }
   match change {
     :cut(bed) => {
       if @stonework is :dam(_) { fail Refusal.occupied }
@@ -96,6 +122,11 @@ pub fn Site.after(self, change: Change) -> Site fails Refusal {
       if @ground == :river { fail Refusal.river_too_wide }
       if @ground != :creek and @stonework == :untouched { fail Refusal.needs_channel }
       Site { ..self, basket: gap }
+    }
+    :dig_pond => {
+      if @ground is :river | :creek { fail Refusal.needs_land }
+      if not @is_bare() { fail Refusal.occupied }
+      Site { ..self, has_pond: true }
     }
     :clear if @basket is not none => Site { ..self, basket: none }
     :clear => Site { ground: @ground }
