@@ -22,6 +22,24 @@ pub fn looks_wet(tab: BrowserTab, column: Int, row: Int) -> Bool {
   })
 }
 
+// Goes by the color of the pond's bed, to either side of its number. An eel or a ripple may be in
+// the way on one side.
+pub fn pond_look(tab: BrowserTab, column: Int, row: Int) -> Text {
+  (x, y) = pixel(tab, column, row)
+  reach = 12.0 * pixels_per_unit(tab)
+  for side in [x - reach, x + reach] {
+    seen = tab.color_at(css("canvas"), side, y)
+    match (seen.r, seen.g, seen.b) {
+      (23, 98, 112) => return "sound"
+      (217, 185, 140) => return "dry"
+      (101, 88, 176) => return "flooded"
+      else => continue
+    }
+  }
+
+  ""
+}
+
 // An eel is only a few units wide, so this looks right across the cell.
 pub fn has_large_eel(tab: BrowserTab, column: Int, row: Int) -> Bool {
   List

@@ -8,6 +8,7 @@ import ./brush { Pen }
 import ./geometry
 import ./landscape
 import ./overlay { Ripple }
+import ./ponds
 import ./works
 
 pub type Backdrop {
@@ -33,6 +34,7 @@ pub fn Backdrop.new(plan: Plan, level: Level) -> Backdrop {
   if prepare(image) is some(pen) {
     landscape.paint(pen, plan, water, level)
     works.paint(pen, plan)
+    ponds.paint(pen, plan, water)
   }
 
   Backdrop { plan, level, ripples: overlay.ripples(water), image }

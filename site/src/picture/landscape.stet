@@ -26,7 +26,7 @@ pub fn paint(pen: Pen, plan: Plan, water: Water, level: Level) {
   paint_water(pen, plan, water, level)
   for cell in 0..grid.cell_count {
     site = plan.at(cell)
-    if site.stonework != :untouched { continue }
+    if not site.is_bare() { continue }
     if site.ground == :marsh { paint_reeds(pen, cell) }
     if site.ground == :flat { paint_grass(pen, cell) }
     if site.ground == :rise { paint_rocks(pen, cell) }

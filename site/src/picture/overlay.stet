@@ -67,7 +67,7 @@ pub fn paint_basket_tags(pen: Pen, plan: Plan, water: Water, level: Level) {
   })
 
   // A tag may have had to move away from its basket, so a string ties the two together.
-  places = place_tags(tags)
+  places = place_tags(tags, plan.ponds())
   for i, at in places { brush.line(pen, [center(tags[i].cell), at], tag_ink, 1.5) }
 
   for i, at in places {
@@ -77,10 +77,11 @@ pub fn paint_basket_tags(pen: Pen, plan: Plan, water: Water, level: Level) {
   }
 }
 
-fn place_tags(tags: [Tag]) -> List<Point> {
+fn place_tags(tags: [Tag], ponds: [Cell]) -> List<Point> {
   size = Point { x: 20.0, y: 20.0 }
-  baskets = tags.map(tag => Label { at: center(tag.cell), shape: size, text: size })
-  labels.spread(tags.map(tag => tag.label()), fixed: baskets)
+  cells = tags.map(tag => tag.cell) + ponds
+  works = cells.map(cell => Label { at: center(cell), shape: size, text: size })
+  labels.spread(tags.map(tag => tag.label()), fixed: works)
 }
 
 fn Tag.label(self) -> Label {

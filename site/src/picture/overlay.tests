@@ -22,9 +22,10 @@ type TextWidth = Int where 50 <= it <= 170
 // The work days pay for ten baskets at most.
 type Crowd = List<(Offset, Offset, TextWidth)> where it.size <= 10
 
-test "however baskets crowd together, their tags are on the map, and hide no basket or tag" (
+test "however baskets crowd together, their tags are on the map, and hide no basket, pond or tag" (
   corner: Cell,
   crowd: Crowd,
+  pond_offsets: List<(Offset, Offset)>,
 ) {
   hex = grid.hex_of(corner)
   tags = crowd.map(((right, down, width)) => Tag {
@@ -33,13 +34,16 @@ test "however baskets crowd together, their tags are on the map, and hide no bas
     text_width: F64(width),
   })
 
-  places = place_tags(tags)
+  ponds = pond_offsets.map(
+    ((right, down)) => grid.Hex { column: hex.column + right, row: hex.row + down }.nearest_cell()
+  )
+  places = place_tags(tags, ponds)
   expect places.size == tags.size
   for i, at in places {
     reach = tags[i].text_width / 2.0
     expect reach <= at.x <= geometry.width - reach and 7.0 <= at.y <= geometry.height - 7.0
-    for tag in tags {
-      apart = center(tag.cell) - at
+    for cell in tags.map(tag => tag.cell) + ponds {
+      apart = center(cell) - at
       expect apart.y.abs() >= 30.0 or apart.x.abs() >= reach + 30.0
     }
 

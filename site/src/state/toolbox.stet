@@ -5,6 +5,7 @@ pub table Tool | label: Str {
   basket       | "Basket"
   channel      | "Channel"
   dam          | "Dam"
+  pond         | "Pond"
   remove       | "Remove"
 }
 
@@ -19,6 +20,7 @@ pub live change: Change = match @tool {
   :basket => :set_basket(@gap)
   :channel => :cut(@bed)
   :dam => :raise(@crest)
+  :pond => :dig_pond
   :remove => :clear
 }
 

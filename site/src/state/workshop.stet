@@ -31,13 +31,11 @@ pub fn begin_stroke(cell: Cell) {
   extend_stroke(cell)
 }
 
-// A stroke changes each cell once, and sets only one basket.
+// A stroke changes each cell once, and sets only one basket or digs only one pond.
 pub fn extend_stroke(cell: Cell) {
   if edit @stroke is some(stroke) {
-    if stroke.cells.has(cell) or (stroke.change is :set_basket(_) and stroke.cells.size > 0) {
-      return
-    }
-
+    is_single = stroke.change is :set_basket(_) | :dig_pond
+    if stroke.cells.has(cell) or (is_single and stroke.cells.size > 0) { return }
     stroke.cells.push(cell)
     stroke.draft.apply(cell, stroke.change) catch refusal {
       if stroke.refusal != :no_work_left { stroke.refusal = refusal }

@@ -1,5 +1,6 @@
 // Says in words what's under the cursor, which is also how a screen reader explores the map.
 import ../rules/grid { Cell }
+import ../rules/pond
 import ../rules/site { Site }
 import ../state/cursor
 import ../state/playback
@@ -14,10 +15,17 @@ fn name(site: Site) -> Text {
     :dam(_) => "Taller dam"
   }
 
+  if site.has_pond { return "{place} with a pond" }
   if site.basket is some(gap) { "{place} with a {gap} cm basket" } else { place }
 }
 
+fn pond_conditions(cell: Cell) -> Text {
+  is_fed = grid.neighbors(cell).any(other => playback.plan.at(other).basket is not none)
+  "{pond.condition(playback.waters, cell).label}.{if is_fed { "" } else { " It touches no basket!" }}"
+}
+
 fn conditions(cell: Cell) -> Text {
+  if playback.plan.at(cell).has_pond { return pond_conditions(cell) }
   if not playback.waters.is_wet(cell) { return "Dry." }
   if playback.plan.at(cell).ground == :sea { return "Eels that get here go free." }
   if playback.waters.outflow(cell) == 0 { return "Still water." }

@@ -1,6 +1,6 @@
 .tools { display: grid; gap: 0.75rem; }
 
-.tool-row { display: grid; grid-template-columns: repeat(4, 1fr); gap: 0.35rem; }
+.tool-row { display: grid; grid-template-columns: repeat(5, 1fr); gap: 0.35rem; }
 .tool-row button { flex-direction: column; gap: 0.2rem; height: auto; padding: 0.5rem 0; font-size: 0.8rem; }
 .tool-row [aria-pressed="true"] { border-color: var(--caught); color: var(--caught); background: #e9b4551f; }
 

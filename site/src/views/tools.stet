@@ -2,7 +2,7 @@
 import icons { Icon }
 import ../rules/eel
 import ../rules/plan { work_days }
-import ../rules/site { basket_cost }
+import ../rules/site { basket_cost, pond_cost }
 import ../state/toolbox { Tool }
 import ../state/workshop
 
@@ -21,6 +21,7 @@ pub view Tools() {
         :basket => <BasketSettings/>
         :channel => <ChannelSettings/>
         :dam => <DamSettings/>
+        :pond => <PondSettings/>
         :remove => <p>
           "Click or drag over what you've built, and you get its days back. A basket comes out before the channel that it's in."
         </p>
@@ -35,6 +36,7 @@ view ToolIcon(tool: Tool) {
     :basket => <Icon name={icons.cone}/>
     :channel => <Icon name={icons.route}/>
     :dam => <Icon name={icons.brick_wall}/>
+    :pond => <Icon name={icons.fish}/>
     :remove => <Icon name={icons.eraser}/>
   }
 }
@@ -99,6 +101,15 @@ view DamSettings() {
     }
   </p>
   <p>"Click a route to close it, and its current goes another way."</p>
+}
+
+view PondSettings() {
+  <p class="lesson">
+    "A pond keeps large eels from a basket that it touches. They die if there's no water beside it, and are washed out if water covers it."
+  </p>
+  <p>
+    "Click marsh or flats ({pond_cost(:flat)} days), or a rise ({pond_cost(:rise)} days). Then see your plan in each water."
+  </p>
 }
 
 view Budget() {
