@@ -2,6 +2,10 @@
 import ./grid { Cell }
 import ./water { Water }
 
+pub const capacity = 10
+
+pub type Stock = Int where 0 <= it <= capacity
+
 pub table Condition | label: Str {
   sound             | "Sound"
   dry               | "Dry"
@@ -16,3 +20,20 @@ pub fn condition(water: Water, cell: Cell) -> Condition {
   if water.is_wet(cell) { return :flooded }
   if grid.neighbors(cell).any(other => water.is_wet(other)) { :sound } else { :dry }
 }
+
+// A pond in one season. It had `carried_over` eels when the last season ended, and now has `eels`.
+pub data Pond { cell: Cell, condition: Condition, carried_over: Stock, eels: Stock }
+  where condition == :sound or eels == 0
+
+// The pond just after a season has begun with this water.
+pub fn Pond.new(cell: Cell, water: Water, carried_over: Stock) -> Pond {
+  now = condition(water, cell)
+  Pond { cell, condition: now, carried_over, eels: if now == :sound { carried_over } else { 0 } }
+}
+
+pub fn Pond.died(self) -> Stock { if @condition == :dry { @carried_over } else { 0 } }
+
+pub fn Pond.washed_out(self) -> Stock { if @condition == :flooded { @carried_over } else { 0 } }
+
+// The eels that it has from the season's start, until the catch and the meals at its end.
+pub fn Pond.kept(self) -> Stock { if @condition == :sound { @carried_over } else { 0 } }

@@ -25,3 +25,11 @@ pub fn built(changes: [(Int, Int, Change)]) -> Plan {
 
   plan
 }
+
+pub const short_cut: List<(Int, Int, Change)> = [
+  (5, 5, :cut(0)), (6, 5, :cut(0)), (7, 5, :cut(0)), (6, 5, :set_basket(5)),
+]
+
+pub const lower_cut: List<(Int, Int, Change)> = [
+  (9, 7, :cut(0)), (10, 7, :cut(0)), (11, 7, :cut(0)), (10, 7, :set_basket(5)),
+]
