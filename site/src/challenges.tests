@@ -85,6 +85,19 @@ test "a basket that has all the current isn't said to need more, when stranding 
   ]
 }
 
+test "a pond that dries out loses a challenge by its waste" {
+  tab = open_game()
+  player.load_works(tab, samples.lower_cut + samples.shallow_cut + [(6, 4, :dig_pond)])
+  tab.click("6. Built to last")
+  run_to_end(tab)
+  expect tab.texts(css(".verdict h3, .verdict p")) == [
+    "Year 4 wasted 12 eels.",
+    "Eels died when a pond dried out. Dig beside water that lasts, such as the river or a deep channel.",
+  ]
+  expect tab.texts(css(".brief .missed"))
+    == ["Missed: Waste 10 or fewer (small, stranded or dead in a pond)"]
+}
+
 test "choosing another challenge stops the years, and shows its own weather" {
   tab = open_game()
   tab.click("6. Built to last")

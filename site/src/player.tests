@@ -1,5 +1,9 @@
 // What a player does and sees, for the page tests to share.
+import json
 import test_tabs { BoundingBox, BrowserTab, TestColor, css, open_tab }
+import ./rules/blueprint
+import ./rules/samples
+import ./rules/site { Change }
 
 fn pixels_per_unit(tab: BrowserTab) -> F64 { tab.bounding_box(css("canvas")).width / 1032.0 }
 
@@ -172,6 +176,11 @@ pub fn build_spare_basket(tab: BrowserTab) {
   tab.click("Basket")
   tab.type("Gap width", "1")
   click_cell(tab, 0, 12)
+}
+
+// Gives the page a plan by way of its storage, which is quicker than building it.
+pub fn load_works(tab: BrowserTab, works: [(Int, Int, Change)]) {
+  tab.store(:local, "plan", json.encode(blueprint.draw_up(samples.built(works))))
 }
 
 pub fn run_to_end(tab: BrowserTab) {

@@ -17,6 +17,7 @@ pub type Advice =
   | open_way
   | widen_gaps
   | mend_shallows
+  | dig_by_water
 
 pub table Advice.text(self) -> Text {
   :set_basket          => "There's no basket yet. Set one in the creek, or in a channel of your own."
@@ -29,6 +30,7 @@ pub table Advice.text(self) -> Text {
   :open_way            => "Many eels were still waiting for a current. Leave the water a way to the sea."
   :widen_gaps          => "Your baskets held small eels. Gaps of 4 cm let them all through."
   :mend_shallows       => "Falling water stranded eels. Look where on the map, and then dam that place off or cut a channel through it."
+  :dig_by_water        => "Eels died when a pond dried out. Dig beside water that lasts, such as the river or a deep channel."
 }
 
 fn in_words(seasons: [Season]) -> Text {
@@ -84,12 +86,23 @@ pub fn for_miss(run: Outcome, miss: Miss) -> Advice {
   // The harm: the current is never blamed when the stranded eels would have made up the catch.
   claim if result == :draw_current { not is_made_up }
 
+  claim if miss.goal == :waste {
+    died = run.food[miss.year].died
+    (result == :dig_by_water)
+      == (died > run.years[miss.year].stranded and died > run.years[miss.year].small_caught)
+  }
+
   year = run.years[miss.year]
   match miss.goal {
     :harvest => for_poor_catch(run, miss.year)
     :breeders => for_few_breeders(year)
-    :waste => if year.small_caught >= year.stranded { :widen_gaps } else { :mend_shallows }
+    :waste => for_waste(year, run.food[miss.year].died)
   }
+}
+
+fn for_waste(year: Tally, died_in_ponds: Int) -> Advice {
+  if died_in_ponds > max(year.stranded, year.small_caught) { return :dig_by_water }
+  if year.small_caught >= year.stranded { :widen_gaps } else { :mend_shallows }
 }
 
 fn for_few_breeders(year: Tally) -> Advice {

@@ -1,16 +1,12 @@
 import ./challenge { Challenge, Goal }
 import ./plan { Plan }
-import ./samples
+import ./samples { lower_cut, short_cut }
 import ./site { Change, Crest, Gap }
 import ./wetland { Ground, Level }
 
 const dam: (Int, Int, Change) = (3, 5, :raise(2))
 const taller_dam: (Int, Int, Change) = (3, 5, :raise(3))
 const basket_past_marsh: (Int, Int, Change) = (16, 3, :set_basket(6))
-
-const short_cut: List<(Int, Int, Change)> = [
-  (5, 5, :cut(0)), (6, 5, :cut(0)), (7, 5, :cut(0)), (6, 5, :set_basket(5)),
-]
 
 fn advise(challenge: Challenge, works: [(Int, Int, Change)]) -> Advice? {
   run = Outcome(samples.built(works), challenge)
@@ -21,7 +17,7 @@ fn advise(challenge: Challenge, works: [(Int, Int, Change)]) -> Advice? {
 fn verdict(challenge: Challenge, works: [(Int, Int, Change)]) -> (Int, Int, Text)? {
   run = Outcome(samples.built(works), challenge)
   miss = try run.miss
-  (miss.year + 1, miss.goal.figure(run.years[miss.year]), for_miss(run, miss).text())
+  (miss.year + 1, run.figure(miss), for_miss(run, miss).text())
 }
 
 fn blames_dams(seasons: Str) -> Text {
@@ -97,6 +93,28 @@ test "any basket in the plan can make an eel a lost catch, even one that's out o
     == (1, 17, Advice.draw_current.text())
   expect verdict(:generations, works + [(17, 11, :set_basket(5))])
     == (1, 17, Advice.mend_shallows.text())
+}
+
+test "eels that die in a pond stay caught, add to the year's waste, and can lose a challenge" {
+  works = lower_cut + samples.shallow_cut
+  expect verdict(:generations, works) is none
+
+  with_pond = works + [(6, 4, :dig_pond)]
+  run = Outcome(samples.built(with_pond), :generations)
+  expect run.seasons[4..8].map(one => one.died()) == [5, 0, 0, 1] and run.is_met(:waste, 1)
+  expect run.seasons[12..16].map(one => one.died()) == [0, 0, 0, 10]
+  expect run.years[3].stranded == 2 and run.years[3].large_caught == 36
+  expect run.years == Outcome(samples.built(works), :generations).years
+  expect verdict(:generations, with_pond) == (4, 12, Advice.dig_by_water.text())
+}
+
+test "waste is blamed on ponds only if their deaths outnumber both the stranded and the small" {
+  nothing = Tally([], calendar.year(0))
+  blame = [(5, 5), (6, 5), (5, 6), (6, 6), (7, 0), (0, 7)].map(
+    ((stranded, small_caught)) => for_waste(Tally { ..nothing, stranded, small_caught }, 6)
+  )
+  expect blame
+    == [:dig_by_water, :mend_shallows, :widen_gaps, :widen_gaps, :mend_shallows, :widen_gaps]
 }
 
 expect in_words([:spring]) == "spring"

@@ -1,6 +1,7 @@
-// The challenges, and how a year's tally is judged against them.
+// The challenges, and how a year's tally and its food are judged against them.
 import json { Json }
 import ./calendar { Weather }
+import ./food { Food }
 import ./migration { breeders_needed }
 import ./tally { Tally }
 
@@ -30,30 +31,30 @@ pub fn Challenge.next(self) -> Challenge? { Challenge.all.get(Int(self) + 1) }
 
 pub type Goal = harvest | breeders | waste
 
-pub fn Goal.figure(self, tally: Tally) -> Int {
+pub fn Goal.figure(self, tally: Tally, food: Food) -> Int {
   match self {
     :harvest => tally.large_caught
     :breeders => tally.large_escaped
-    :waste => tally.wasted()
+    :waste => tally.wasted() + food.died
   }
 }
 
 // What each goal asks for, written out without the helpers that the code uses.
-pub spec fn Challenge.accepts(self, goal: Goal, year: Tally) -> Bool {
+pub spec fn Challenge.accepts(self, goal: Goal, year: Tally, food: Food) -> Bool {
   match goal {
     :harvest => year.large_caught >= @least_catch
     :breeders => year.large_escaped >= 30
-    :waste => year.small_caught + year.stranded <= @most_wasted
+    :waste => year.small_caught + year.stranded + food.died <= @most_wasted
   }
 }
 
-pub fn Challenge.is_met(self, goal: Goal, year: Tally) -> Bool {
-  claim result == @accepts(goal, year)
+pub fn Challenge.is_met(self, goal: Goal, year: Tally, food: Food) -> Bool {
+  claim result == @accepts(goal, year, food)
 
   match goal {
-    :harvest => goal.figure(year) >= @least_catch
-    :breeders => goal.figure(year) >= breeders_needed
-    :waste => goal.figure(year) <= @most_wasted
+    :harvest => goal.figure(year, food) >= @least_catch
+    :breeders => goal.figure(year, food) >= breeders_needed
+    :waste => goal.figure(year, food) <= @most_wasted
   }
 }
 
@@ -64,26 +65,27 @@ pub spec fn Miss.comes_after(self, year: Int, goal: Goal) -> Bool {
 }
 
 // A catch has to be steady, so a good year never makes up for a bad one.
-pub fn Challenge.first_miss(self, years: [Tally]) -> Miss? {
-  claim (result is none) == every year in years {
+pub fn Challenge.first_miss(self, years: [Tally], food: [Food]) -> Miss? {
+  require food.size == years.size
+  claim (result is none) == every i, year in years {
     year.large_caught >= @least_catch
       and year.large_escaped >= 30
-      and year.small_caught + year.stranded <= @most_wasted
+      and year.small_caught + year.stranded + food[i].died <= @most_wasted
   }
 
   // The miss is a real one, and nothing was missed in an earlier year or by an earlier goal.
   claim if result is some(miss) {
-    0 <= miss.year < years.size and not @accepts(miss.goal, years[miss.year])
+    0 <= miss.year < years.size and not @accepts(miss.goal, years[miss.year], food[miss.year])
   }
 
   claim every year, tally in years {
     every goal: Goal {
-      @accepts(goal, tally) or (result is some(miss) and not miss.comes_after(year, goal))
+      @accepts(goal, tally, food[year]) or (result is some(miss) and not miss.comes_after(year, goal))
     }
   }
 
   for year, tally in years {
-    if Goal.all.first_where(goal => not @is_met(goal, tally)) is some(goal) {
+    if Goal.all.first_where(goal => not @is_met(goal, tally, food[year])) is some(goal) {
       return Miss { year, goal }
     }
   }

@@ -33,3 +33,8 @@ pub const short_cut: List<(Int, Int, Change)> = [
 pub const lower_cut: List<(Int, Int, Change)> = [
   (9, 7, :cut(0)), (10, 7, :cut(0)), (11, 7, :cut(0)), (10, 7, :set_basket(5)),
 ]
+
+// Its channel dries up in a drought, and so does a pond that has no other water.
+pub const shallow_cut: List<(Int, Int, Change)> = [
+  (5, 5, :cut(1)), (6, 5, :cut(1)), (7, 5, :cut(1)), (6, 5, :set_basket(5)),
+]

@@ -1,6 +1,6 @@
 // Plays the years. They're all worked out at the start, so the player can go to any season.
 import ../rules/calendar { Period, season_ticks, year_ticks }
-import ../rules/challenge { Challenge }
+import ../rules/challenge { Challenge, Goal }
 import ../rules/marks { Marks }
 import ../rules/outcome { Outcome }
 import ../rules/tally { Tally }
@@ -40,6 +40,11 @@ pub live years_seen: List<Tally> = if @run is some(run) {
   []
 }
 
+// Only a year that has passed can have missed a goal.
+pub fn has_missed(goal: Goal, year: Int) -> Bool {
+  @run is some(run) and year < @years_seen.size and not run.is_met(goal, year)
+}
+
 // Between two seasons, the page still shows the one that has just ended.
 pub live shown_tick = max(@time.ceil().to_int_clamped(0, @end) - 1, 0)
 
@@ -50,6 +55,7 @@ pub live period = Period {
 
 pub live pins: Marks? = @run.map(run => Marks(run.world, run.journeys, @period))
 pub live plan = @run?.world.plan else workshop.plan
+pub live has_ponds = not @plan.ponds().is_empty()
 pub live level = @run?.world.level(@shown_tick) else workshop.level
 pub live waters = Water(@plan, @level)
 

@@ -21,12 +21,13 @@ fn demand(challenge: Challenge, goal: Goal) -> Text {
   match goal {
     :harvest => "Catch {challenge.least_catch} or more large eels"
     :breeders => "Let {breeders_needed} or more large eels reach the sea"
+    :waste if playback.has_ponds => "Waste {challenge.most_wasted} or fewer (small, stranded or dead in a pond)"
     :waste => "Waste {challenge.most_wasted} or fewer (small or stranded)"
   }
 }
 
 fn shortfall(run: Outcome, miss: Miss) -> Text {
-  figure = miss.goal.figure(run.years[miss.year])
+  figure = run.figure(miss)
   large_eels = figure.with_noun("large eel", "large eels")
   match miss.goal {
     :harvest => "Year {miss.year + 1} fell short, with {large_eels} caught."
@@ -64,7 +65,7 @@ pub view Brief() {
 }
 
 view GoalLine(goal: Goal) {
-  live is_missed = playback.years_seen.any(year => not progress.current.is_met(goal, year))
+  live is_missed = List.filled_by(playback.years_seen.size, year => playback.has_missed(goal, year)).has(true)
 
   <li class.missed={@is_missed} class.met={playback.has_seen_all and not @is_missed}>
     if @is_missed {

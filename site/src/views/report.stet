@@ -5,7 +5,6 @@ import ../rules/challenge { Goal }
 import ../rules/migration
 import ../rules/tally { Tally }
 import ../state/playback
-import ../state/progress
 
 pub data Row {
   year: Int,
@@ -53,7 +52,7 @@ fn is_missed(record: Row, field: Str) -> Bool {
     else => return false
   }
 
-  not progress.current.is_met(goal, playback.years_seen[record.year - 1])
+  playback.has_missed(goal, record.year - 1)
 }
 
 pub view Report() {
