@@ -98,6 +98,43 @@ test "a pond that dries out loses a challenge by its waste" {
     == ["Missed: Waste 10 or fewer (small, stranded or dead in a pond)"]
 }
 
+test "two challenges with a fourth goal follow the sixth, and a hungry season loses one" {
+  set_time_limit(120s)
+  tab = open_game()
+  player.load_works(tab, samples.lower_cut + samples.shallow_cut)
+  tab.click("6. Built to last")
+  run_to_end(tab)
+  expect tab.count(css(".met")) == 3 and tab.has_text(css(".verdict"), "lasted six years")
+  tab.click("Next challenge")
+  expect tab.texts(css(".brief h2")) == ["Food all year"]
+  expect tab.texts(css(".timeline h3")) == ["Year 1 Gentle", "Year 2 Gentle", "Year 3 Dry"]
+
+  player.load_works(tab, samples.short_cut)
+  run_to_end(tab)
+  expect tab.texts(css(".brief li")) == [
+    "Met: Catch 15 or more large eels",
+    "Met: Let 30 or more large eels reach the sea",
+    "Met: Waste 10 or fewer (small or stranded)",
+    "Missed: Eat 6 large eels in every season but year 1's summer",
+  ]
+  expect tab.texts(css(".verdict h3, .verdict p")) == [
+    "Year 1 went hungry in winter, with 4 large eels eaten.",
+    "Spare eels were shared with neighbors, and too few were kept. Dig a pond, or another, beside a basket.",
+  ]
+
+  tab.click("Change the plan")
+  tab.click("Pond")
+  player.click_cell(tab, 6, 4)
+  run_to_end(tab)
+  expect tab.texts(css(".verdict h3")) == ["Food all year, and eels to come."]
+  expect tab.has_text(css(".verdict"), "You caught 104 large eels") and tab.count(css(".met")) == 4
+  tab.click("Next challenge")
+  tab.reload()
+  expect tab.texts(css(".brief h2")) == ["The lean years"] and tab.count(css(".won")) == 2
+  expect tab.texts(css(".timeline h3 span"))
+    == ["Gentle", "Flood", "Dry", "Flood", "Drought", "Wet"]
+}
+
 test "choosing another challenge stops the years, and shows its own weather" {
   tab = open_game()
   tab.click("6. Built to last")

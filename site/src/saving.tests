@@ -14,6 +14,19 @@ test "the works, the challenge and the wins outlast a reload" {
   expect tab.texts(css(".brief h2")) == ["Turn the current"]
 }
 
+test "a save from before there were ponds still loads" {
+  tab = open_game()
+  tab.store(
+    :local,
+    "plan",
+    `{"steps":[{"cell":66,"change":{"cut":0}},{"cell":66,"change":{"set_basket":4}},{"cell":108,"change":{"raise":2}}]}`,
+  )
+  tab.store(:local, "progress", `{"latest":"generations","won":["basket","generations"]}`)
+  tab.reload()
+  expect days_left(tab) == 33 and tab.count(css(".won")) == 2
+  expect tab.texts(css(".brief h2")) == ["Built to last"]
+}
+
 test "two tabs build on each other's work, and neither can undo the other's" {
   (first, second) = (open_game(), open_game())
   click_cell(first, 3, 3)

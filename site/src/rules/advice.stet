@@ -18,6 +18,9 @@ pub type Advice =
   | widen_gaps
   | mend_shallows
   | dig_by_water
+  | dig_higher
+  | dig_pond
+  | catch_more
 
 pub table Advice.text(self) -> Text {
   :set_basket          => "There's no basket yet. Set one in the creek, or in a channel of your own."
@@ -31,6 +34,9 @@ pub table Advice.text(self) -> Text {
   :widen_gaps          => "Your baskets held small eels. Gaps of 4 cm let them all through."
   :mend_shallows       => "Falling water stranded eels. Look where on the map, and then dam that place off or cut a channel through it."
   :dig_by_water        => "Eels died when a pond dried out. Dig beside water that lasts, such as the river or a deep channel."
+  :dig_higher          => "Rising water washed eels out of a pond. Dig on higher ground. No flood covers a stony rise."
+  :dig_pond            => "Spare eels were shared with neighbors, and too few were kept. Dig a pond, or another, beside a basket."
+  :catch_more          => "Every large eel caught by then was eaten. Catch more, with another basket, other gaps or more current."
 }
 
 fn in_words(seasons: [Season]) -> Text {
@@ -97,7 +103,16 @@ pub fn for_miss(run: Outcome, miss: Miss) -> Advice {
     :harvest => for_poor_catch(run, miss.year)
     :breeders => for_few_breeders(year)
     :waste => for_waste(year, run.food[miss.year].died)
+    :meals => for_hunger(run, miss.year)
   }
+}
+
+fn for_hunger(run: Outcome, year: Int) -> Advice {
+  hunger = run.food[year].hunger else panic("only a hungry year misses the goal for meals")
+  so_far = run.seasons[..calendar.season_index(year, hunger.season) + 1]
+  if so_far.any(one => one.died() > 0) { return :dig_by_water }
+  if so_far.any(one => one.washed_out() > 0) { return :dig_higher }
+  if so_far.any(one => one.shared > 0) { :dig_pond } else { :catch_more }
 }
 
 fn for_waste(year: Tally, died_in_ponds: Int) -> Advice {

@@ -117,6 +117,44 @@ test "waste is blamed on ponds only if their deaths outnumber both the stranded 
     == [:dig_by_water, :mend_shallows, :widen_gaps, :widen_gaps, :mend_shallows, :widen_gaps]
 }
 
+// The year that went hungry, counted from 1, its first hungry season, the eels eaten then, and the
+// advice.
+fn hunger(challenge: Challenge, works: [(Int, Int, Change)]) -> (Int, Season, Int, Advice)? {
+  run = Outcome(samples.built(works), challenge)
+  miss = try run.miss
+  if miss.goal != :meals { return none }
+  (miss.year + 1, (try run.food[miss.year].hunger).season, run.figure(miss), for_miss(run, miss))
+}
+
+test "hunger after eels were shared calls for a pond" {
+  run = Outcome(samples.built(short_cut), :food)
+  catches = Season.all.map(season => Tally(run.journeys, calendar.season(0, season)).large_caught)
+  expect catches == [7, 16, 4, 5] and run.seasons[..3].sum(one => one.shared) == 11
+  expect hunger(:food, short_cut) == (1, :winter, 4, :dig_pond)
+}
+
+test "hunger with nothing lost or shared calls for a larger catch, but not in the first summer" {
+  works: List<(Int, Int, Change)> = [dam, (3, 3, :set_basket(6)), (4, 4, :dig_pond)]
+  expect Outcome(samples.built(works), :food).seasons[0].eaten == 5
+  expect hunger(:food, works) == (3, :summer, 3, :catch_more)
+}
+
+test "eels that are washed out are neither waste nor breeders, and call for higher ground" {
+  works = lower_cut + [(3, 3, :set_basket(5)), (10, 6, :dig_pond)]
+  run = Outcome(samples.built(works), :lean)
+  expect run.seasons[5].washed_out() == 9 and run.food[0].shared > 0
+  expect run.figure(Miss { year: 1, goal: :waste }) == 2
+  expect run.figure(Miss { year: 1, goal: :breeders }) == 49
+  expect hunger(:lean, works) == (2, :winter, 5, :dig_higher)
+}
+
+test "deaths in a pond come first, even if eels were washed out too" {
+  works = lower_cut + [(9, 3, :set_basket(5)), (9, 2, :dig_pond), (10, 6, :dig_pond)]
+  so_far = Outcome(samples.built(works), :lean).seasons[..15]
+  expect so_far.any(one => one.washed_out() > 0)
+  expect hunger(:lean, works) == (4, :winter, 2, :dig_by_water)
+}
+
 expect in_words([:spring]) == "spring"
 
 // Walks out from the lake over ground that's under water, without working out any current.
@@ -156,6 +194,8 @@ test "wherever dams stand, they're blamed for just the seasons with no way to th
   for year, weather in challenge.years() {
     shut = Season.all.filter(season => not has_way_to_sea(plan, weather.level(season)))
     for goal in Goal.all {
+      // Advice on meals goes by the year's hungry season, so it needs one.
+      if goal == :meals and run.food[year].hunger is none { continue }
       words = for_miss(run, Miss { year, goal }).text()
       is_blamed = goal == :harvest and not plan.baskets().is_empty() and shut.has(:spring)
       expect words.contains("dams stopped all the water") == is_blamed

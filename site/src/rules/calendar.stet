@@ -58,4 +58,7 @@ pub fn season(year_index: Int, which: Season) -> Period {
   Period { start, end: start + season_ticks }
 }
 
+// How many seasons of the run come before this one.
+pub fn season_index(year_index: Int, which: Season) -> Int { 4 * year_index + Int(which) }
+
 pub fn season_at(tick: Int) -> Season { Season.all[tick / season_ticks % 4] }

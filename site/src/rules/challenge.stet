@@ -2,16 +2,19 @@
 import json { Json }
 import ./calendar { Weather }
 import ./food { Food }
+import ./meals
 import ./migration { breeders_needed }
 import ./tally { Tally }
 
-pub table Challenge | title: Str         | least_catch: Int | most_wasted: Int {
-  basket            | "The first basket" | 15               | 10
-  current           | "Turn the current" | 25               | 10
-  drought           | "The big dry"      | 25               | 10
-  flood             | "The big wet"      | 25               | 10
-  marsh             | "High and dry"     | 25               | 2
-  generations       | "Built to last"    | 20               | 10
+pub table Challenge | title: Str         | least_catch: Int | most_wasted: Int | needs_meals: Bool {
+  basket            | "The first basket" | 15               | 10 | false
+  current           | "Turn the current" | 25               | 10 | false
+  drought           | "The big dry"      | 25               | 10 | false
+  flood             | "The big wet"      | 25               | 10 | false
+  marsh             | "High and dry"     | 25               | 2 | false
+  generations       | "Built to last"    | 20 | 10 | false
+  food | "Food all year" | 15 | 10 | true
+  lean | "The lean years" | 15 | 10 | true
 }
 
 pub Challenge is Json
@@ -24,18 +27,25 @@ pub fn Challenge.years(self) -> List<Weather> {
     :flood => [:drought, :flood, :wet]
     :marsh => [:wet, :wet, :wet]
     :generations => [:wet, :drought, :flood, :dry, :stormy, :gentle]
+    :food => [:gentle, :gentle, :dry]
+    :lean => [:gentle, :flood, :dry, :flood, :drought, :wet]
   }
 }
 
 pub fn Challenge.next(self) -> Challenge? { Challenge.all.get(Int(self) + 1) }
 
-pub type Goal = harvest | breeders | waste
+pub type Goal = harvest | breeders | waste | meals
+
+pub fn Challenge.goals(self) -> List<Goal> {
+  Goal.all.filter(goal => goal != :meals or @needs_meals)
+}
 
 pub fn Goal.figure(self, tally: Tally, food: Food) -> Int {
   match self {
     :harvest => tally.large_caught
     :breeders => tally.large_escaped
     :waste => tally.wasted() + food.died
+    :meals => food.hunger?.eaten else meals.need
   }
 }
 
@@ -45,6 +55,7 @@ pub spec fn Challenge.accepts(self, goal: Goal, year: Tally, food: Food) -> Bool
     :harvest => year.large_caught >= @least_catch
     :breeders => year.large_escaped >= 30
     :waste => year.small_caught + year.stranded + food.died <= @most_wasted
+    :meals => not @needs_meals or food.hunger is none
   }
 }
 
@@ -55,6 +66,7 @@ pub fn Challenge.is_met(self, goal: Goal, year: Tally, food: Food) -> Bool {
     :harvest => goal.figure(year, food) >= @least_catch
     :breeders => goal.figure(year, food) >= breeders_needed
     :waste => goal.figure(year, food) <= @most_wasted
+    :meals => not @needs_meals or food.hunger is none
   }
 }
 
@@ -71,6 +83,7 @@ pub fn Challenge.first_miss(self, years: [Tally], food: [Food]) -> Miss? {
     year.large_caught >= @least_catch
       and year.large_escaped >= 30
       and year.small_caught + year.stranded + food[i].died <= @most_wasted
+      and (not @needs_meals or food[i].hunger is none)
   }
 
   // The miss is a real one, and nothing was missed in an earlier year or by an earlier goal.

@@ -57,6 +57,8 @@ pub spec fn is_achieved(
       small_caught + journeys.count(one => meets(one, :stranded, year)) + died
         <= challenge.most_wasted
     }
+    :meals => not challenge.needs_meals
+      or every i in 4 * index..4 * index + 4 { i == 0 or seasons[i].eaten == 6 }
   }
 }
 

@@ -9,6 +9,7 @@ const creek_basket: Works = [(3, 3, :set_basket(4))]
 const dam_and_basket: Works = [(3, 5, :raise(2)), (3, 3, :set_basket(6))]
 const marsh_drains: Works = [(7, 2, :cut(1)), (10, 2, :cut(1)), (11, 2, :cut(1)), (12, 2, :cut(1))]
 const marsh_dams: Works = [(6, 1, :raise(3)), (7, 1, :raise(3))]
+const lean_works: Works = samples.lower_cut + [(3, 3, :set_basket(5)), (4, 4, :dig_pond)]
 
 // A channel three cells long, with a basket in the middle.
 fn short_cut(column: Int, row: Int, bed: Bed, gap: Gap) -> Works {
@@ -38,6 +39,22 @@ test "every challenge can be won" {
   expect miss(:marsh, creek_basket + marsh_drains + marsh_dams) is none
   expect miss(:generations, short_cut(10, 7, bed: 0, gap: 5) + short_cut(6, 5, bed: 1, gap: 5))
     is none
+  expect miss(:food, samples.short_cut + [(6, 4, :dig_pond)]) is none
+  expect miss(:food, samples.short_cut + [(6, 4, :dig_pond), (7, 4, :dig_pond)]) is none
+  expect miss(:lean, lean_works) is none
+}
+
+test "a pond on a stony rise feeds people through the lean years" {
+  run = Outcome(samples.built(lean_works), :lean)
+  expect run.years.sum(year => year.large_caught) == 197
+  expect run.food.sum(year => year.eaten) == 144 and run.food.sum(year => year.shared) == 46
+  expect run.food[5].in_ponds == 7
+}
+
+test "hunger loses only the challenges that ask for meals" {
+  run = Outcome(samples.built(samples.short_cut), :drought)
+  expect run.food[0].hunger is not none and run.miss is none
+  expect miss(:food, samples.short_cut) == Miss { year: 0, goal: :meals }
 }
 
 test "each challenge defeats the simple plan that it's meant to improve on" {

@@ -14,6 +14,7 @@ p { font-size: 0.9rem; line-height: 1.4; }
 
 ul { margin: 0; padding: 0; }
 li { display: flex; align-items: center; gap: 0.45rem; margin: 0; font-size: 0.88rem; line-height: 1.6; }
+li :global(svg) { flex: none; }
 .met, .won { color: var(--escaped); }
 .won { position: relative; }
 .missed { color: var(--stranded); }

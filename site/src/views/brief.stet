@@ -3,6 +3,7 @@ import icons { Icon }
 import widgets/tabs
 import ../rules/advice
 import ../rules/challenge { Challenge, Goal, Miss }
+import ../rules/meals
 import ../rules/migration { breeders_needed }
 import ../rules/outcome { Outcome }
 import ../state/playback
@@ -15,6 +16,8 @@ table story(challenge: Challenge) -> Str {
   :flood       => "A drought breaks into flood. What works in one fails in the other, so you may need two routes."
   :marsh       => "High water draws eels into the reeds, where they linger. Don't let it leave them behind when it falls."
   :generations => "Six years bring every kind of weather. Build works that look after both people and eels through all of it."
+  :food        => "About half of the eels come in autumn, but people eat all year. Dig a pond beside a basket, to keep some alive for later."
+  :lean        => "Floods wash eels out of a low pond, and droughts leave one dry. Find a place where they'll last through both."
 }
 
 fn demand(challenge: Challenge, goal: Goal) -> Text {
@@ -23,6 +26,7 @@ fn demand(challenge: Challenge, goal: Goal) -> Text {
     :breeders => "Let {breeders_needed} or more large eels reach the sea"
     :waste if playback.has_ponds => "Waste {challenge.most_wasted} or fewer (small, stranded or dead in a pond)"
     :waste => "Waste {challenge.most_wasted} or fewer (small or stranded)"
+    :meals => "Eat {meals.need} large eels in every season but year 1's summer"
   }
 }
 
@@ -33,6 +37,10 @@ fn shortfall(run: Outcome, miss: Miss) -> Text {
     :harvest => "Year {miss.year + 1} fell short, with {large_eels} caught."
     :breeders => "Year {miss.year + 1} fell short, with {large_eels} free to breed."
     :waste => "Year {miss.year + 1} wasted {figure} eels."
+    :meals => {
+      hunger = run.food[miss.year].hunger else panic("only a hungry year misses this goal")
+      "Year {miss.year + 1} went hungry in {hunger.season.name}, with {large_eels} eaten."
+    }
   }
 }
 
@@ -59,7 +67,7 @@ pub view Brief() {
     if not playback.has_seen_all { <p>{story(progress.current)}</p> }
     <h3>"In every year"</h3>
     <ul>
-      for goal in Goal.all { <GoalLine goal={goal}/> }
+      for goal in progress.current.goals() { <GoalLine goal={goal}/> }
     </ul>
   </section>
 }
@@ -85,16 +93,17 @@ pub view Verdict(run: Outcome) {
       <h3>{shortfall(run, miss)}</h3>
       <p>{advice.for_miss(run, miss).text()}</p>
     } else {
-      <h3>"A steady catch, and eels to come."</h3>
+      <h3>"{if run.challenge.needs_meals { "Food all year" } else { "A steady catch" }}, and eels to come."</h3>
       <p>
         "You caught {run.years.sum(year => year.large_caught)} large eels, and {run.years.sum(year => year.large_escaped)} went free to breed."
       </p>
-      if progress.current.next() is some(next) {
-        <button class="primary" on.click={playback.take_on(next)}>"Next challenge"</button>
-      } else {
+      if run.years.size == 6 {
         <p>
           "These works lasted six years. Gunditjmara people have looked after theirs for more than 6,000."
         </p>
+      }
+      if progress.current.next() is some(next) {
+        <button class="primary" on.click={playback.take_on(next)}>"Next challenge"</button>
       }
     }
   </section>
