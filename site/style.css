@@ -9,6 +9,8 @@
   --stranded: #ff8a70;
   --swimming: #9fb4d0;
   --swept: #cfaaff;
+  --died: #f4f0e6;
+  --washed-out: #8fd3ff;
 }
 
 .game {

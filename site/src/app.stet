@@ -62,7 +62,7 @@ view Stage() {
     <div class="map-bar">
       if playback.pins is some(marks) {
         <PlaybackControls/>
-        <Legend marks={marks}/>
+        <Legend marks={marks} ponds={playback.ponds}/>
       } else {
         <span class="muted">"See your plan in"</span>
         <Gauge/>

@@ -67,9 +67,9 @@ test "a pond's description warns until a basket touches it" {
   point(tab, 4, 4)
   expect inspected(tab) == "Stony rise. Dry. Building takes 6 days."
   click_cell(tab, 4, 4)
-  expect inspected(tab) == "Stony rise with a pond. Sound. It touches no basket!"
+  expect inspected(tab) == "Stony rise with a pond. Sound, with 0 eels. It touches no basket!"
   tab.click("Basket")
   click_cell(tab, 3, 3)
   point(tab, 4, 4)
-  expect inspected(tab) == "Stony rise with a pond. Sound."
+  expect inspected(tab) == "Stony rise with a pond. Sound, with 0 eels."
 }

@@ -1,5 +1,5 @@
 import json
-import test_tabs { BrowserTab, wait }
+import test_tabs { BrowserTab, css, wait }
 import ./picture/brush { Lettering, Pen }
 import ./picture/geometry { Point }
 import ./player { build_blockade, open_game, run_to_end }
@@ -153,6 +153,62 @@ test "two baskets side by side each have a tag that can be read"
 
   // A tag is 21 units tall, and much wider than a cell.
   expect (tags[0].1.y - tags[1].1.y).abs() >= 21.0
+}
+
+// What's written on the pond at this place, and on the pins that mark losses from any pond.
+fn read_pond(tab: BrowserTab, column: Int, row: Int) -> List<Text> {
+  middle = geometry.center(grid.cell_at(column, row))
+  var found = List<Text>()
+  for (number, at) in writing() {
+    kind = player.pin_under(tab, at.x, at.y)
+    if at == middle {
+      found.push("{player.pond_look(tab, column, row)} with {number}")
+    }
+
+    if kind is "died" | "washed out" {
+      expect (at - middle).length() < 40.0
+      found.push("{number} {kind}")
+    }
+  }
+
+  found
+}
+
+test "a pond shows what it holds, and pins beside it what it lost in the period that's shown"
+    with Lettering = BlankLettering {} {
+  set_time_limit(120s)
+  tab = open_game()
+  player.load_works(tab, samples.lower_cut + samples.shallow_cut + [(6, 4, :dig_pond)])
+  tab.click("6. Built to last")
+  expect read_pond(tab, 6, 4) == ["sound with 0"]
+  run_to_end(tab)
+  tab.click("Spring, year 1")
+  expect read_pond(tab, 6, 4) == ["sound with 5"]
+  tab.click("Summer, year 2")
+  expect read_pond(tab, 6, 4) == ["5 died", "dry with 0"]
+  tab.click("Spring, year 2")
+  expect read_pond(tab, 6, 4) == ["1 died", "dry with 0"]
+  tab.click("Since the start")
+  expect read_pond(tab, 6, 4) == ["6 died", "dry with 0"]
+  expect tab.texts(css(".legend li"))[3..] == ["6 died in ponds", "0 washed out"]
+  player.point(tab, 6, 4)
+  expect player.inspected(tab) == "Stony rise with a pond. Dry, with 0 eels. 6 died."
+}
+
+test "eels that were washed out have a pin of their own" with Lettering = BlankLettering {} {
+  set_time_limit(120s)
+  tab = open_game()
+  player.load_works(tab, samples.lower_cut + [(3, 3, :set_basket(5)), (10, 6, :dig_pond)])
+  tab.click("8. The lean years")
+  run_to_end(tab)
+  tab.click("Summer, year 2")
+  expect read_pond(tab, 10, 6) == ["sound with 9"]
+  tab.click("Autumn, year 2")
+  expect read_pond(tab, 10, 6) == ["9 washed out", "flooded with 0"]
+  expect tab.texts(css(".legend li"))[3..] == ["0 died in ponds", "9 washed out"]
+  player.point(tab, 10, 6)
+  expect player.inspected(tab)
+    .starts_with("Grassy flat with a pond. Flooded, with 0 eels. 9 washed out")
 }
 
 // The tests above stand in for the lettering, so this one looks for its ink. Fonts differ from one

@@ -86,6 +86,8 @@ fn pin_kind(seen: TestColor) -> Text {
     (242, 190, 92) => "caught"
     (255, 138, 112) => "stranded"
     (207, 170, 255) => "swept"
+    (244, 240, 230) => "died"
+    (143, 211, 255) => "washed out"
     else => ""
   }
 }

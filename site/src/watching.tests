@@ -1,5 +1,6 @@
 import test_tabs { BrowserTab, css, wait }
 import ./player { build_blockade, click_cell, days_left, open_game, run_to_end }
+import ./rules/samples
 
 with test_tabs
 
@@ -86,4 +87,29 @@ test "with every route dammed, the eels crowd in the lake and are carried from y
   expect tab.texts(css("tbody tr")) == ["1 150 0 0 0 0 0 150", "2 75 0 0 0 0 0 225"]
   tab.click("Summer, year 2")
   expect ledger(tab)[0] == "15 eels entered + 150 from last season"
+}
+
+// A frame takes an eighth of a tick or so, which catches the page between one season and the next.
+test "a pond loses its eels in the first frame of a dry season, and fills as a season ends" {
+  set_time_limit(120s)
+  tab = open_game()
+  player.load_works(tab, samples.lower_cut + samples.shallow_cut + [(6, 4, :dig_pond)])
+  tab.click("6. Built to last")
+  tab.click("Let the years pass")
+  tab.click("Summer, year 1")
+  player.point(tab, 6, 4)
+  in_summer = player.inspected(tab)
+  tab.set_frame_rate(60)
+  tab.press_in("Play", "enter")
+  wait(100ms)
+  expect tab.texts(css(".caption")) == ["Autumn, year 1 · High water"]
+  expect player.inspected(tab) == in_summer
+  tab.press_in("Autumn, year 1", "enter")
+  expect player.inspected(tab) == "Stony rise with a pond. Sound, with 10 eels."
+
+  tab.press_in("Spring, year 1", "enter")
+  expect player.inspected(tab) == "Stony rise with a pond. Sound, with 5 eels."
+  tab.press_in("Play", "enter")
+  wait(100ms)
+  expect player.inspected(tab) == "Stony rise with a pond. Dry, with 0 eels. 5 died."
 }

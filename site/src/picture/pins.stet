@@ -2,24 +2,35 @@
 import browser
 import ../rules/grid
 import ../rules/marks { Marks }
+import ../rules/pond_marks { PondMark }
 import ./brush { Pen }
 import ./geometry { Point, center }
 import ./labels { Label, margin }
+import ./ponds
 
 const ink = "#1d1710"
 const rim_width = 1.5
 
 // The legend has the same colors, in style.css.
-table Pin  | color: Str {
-  caught   | "#f2be5c"
-  stranded | "#ff8a70"
-  swept    | "#cfaaff"
+table Pin    | color: Str {
+  caught     | "#f2be5c"
+  stranded   | "#ff8a70"
+  swept      | "#cfaaff"
+  died       | "#f4f0e6"
+  washed_out | "#8fd3ff"
 }
 
 const diamond: List<(F64, F64)> = [(0.0, -1.25), (1.25, 0.0), (0.0, 1.25), (-1.25, 0.0)]
 
 const arrow: List<(F64, F64)> = [
   (-1.2, -0.8), (0.6, -0.8), (1.35, 0.0), (0.6, 0.8), (-1.2, 0.8), (-0.9, 0.0),
+]
+
+const square: List<(F64, F64)> = [(-0.9, -0.9), (0.9, -0.9), (0.9, 0.9), (-0.9, 0.9)]
+
+const drop: List<(F64, F64)> = [
+  (0.0, -1.35), (0.95, -0.35), (0.95, 0.5), (0.45, 0.95), (-0.45, 0.95), (-0.95, 0.5),
+  (-0.95, -0.35),
 ]
 
 // A place where this many eels were swept past gets a glow.
@@ -30,26 +41,29 @@ const spacing = 28.0
 
 data Placed { pin: Pin, cell: grid.Cell, count: Int, at: Point }
 
-pub fn paint(pen: Pen, marks: Marks) {
+pub fn paint(pen: Pen, marks: Marks, all_ponds: [PondMark]) {
   for cell, count in marks.swept {
     if count >= heavy_sweep {
       brush.disc(pen, center(cell), 22.0 + 2.5 * F64(count).sqrt(), "rgb(150 90 240 / 0.35)")
     }
   }
 
-  for one in lay_out(marks) { paint_pin(pen, one.pin, one.count, one.at) }
+  for one in lay_out(marks, all_ponds) { paint_pin(pen, one.pin, one.count, one.at) }
 }
 
-fn lay_out(marks: Marks) -> List<Placed> {
+fn lay_out(marks: Marks, all_ponds: [PondMark]) -> List<Placed> {
   var placed = List<Placed>()
   for cell in 0..grid.cell_count {
-    shown = Pin.all.filter(pin => pin.count(marks, cell) > 0)
+    pond = all_ponds.first_where(one => one.cell == cell)
+    shown = Pin.all.filter(pin => pin.count(marks, pond, cell) > 0)
     for i, pin in shown {
-      placed.push(Placed { pin, cell, count: pin.count(marks, cell), at: place(cell, shown, i) })
+      count = pin.count(marks, pond, cell)
+      placed.push(Placed { pin, cell, count, at: place(cell, shown, i) })
     }
   }
 
-  for i, at in labels.spread(placed.map(one => one.label())) { placed[i].at = at }
+  fixed = all_ponds.map(one => ponds.label(one.cell))
+  for i, at in labels.spread(placed.map(one => one.label()), fixed: fixed) { placed[i].at = at }
 
   placed
 }
@@ -60,6 +74,8 @@ fn Placed.label(self) -> Label {
     :caught => Point { x: 1.0, y: 1.0 }
     :stranded => Point { x: 1.25, y: 1.25 }
     :swept => Point { x: 1.35, y: 0.8 }
+    :died => Point { x: 0.9, y: 0.9 }
+    :washed_out => Point { x: 0.95, y: 1.35 }
   }
 
   Label {
@@ -78,11 +94,13 @@ fn place(cell: grid.Cell, shown: [Pin], index: Int) -> Point {
   Point { x: center(cell).x, y: top + spacing * F64(index) }
 }
 
-fn Pin.count(self, marks: Marks, cell: grid.Cell) -> Int {
+fn Pin.count(self, marks: Marks, pond: PondMark?, cell: grid.Cell) -> Int {
   match self {
     :caught => marks.caught[cell]
     :stranded => marks.stranded[cell]
     :swept => marks.swept[cell]
+    :died => pond?.died else 0
+    :washed_out => pond?.washed_out else 0
   }
 }
 
@@ -94,6 +112,8 @@ fn paint_pin(pen: Pen, pin: Pin, count: Int, at: Point) {
     :caught => brush.disc(pen, at, radius, pin.color)
     :stranded => trace_shape(pen, diamond, at, radius)
     :swept => trace_shape(pen, arrow, at, radius)
+    :died => trace_shape(pen, square, at, radius)
+    :washed_out => trace_shape(pen, drop, at, radius)
   }
 
   brush.fill(pen, pin.color)

@@ -16,7 +16,13 @@ test "on any cell, any stack of pins has its numbers on the map and clear of eac
 fn covers(one: Placed, point: Point) -> Bool {
   at = (point - one.at) * (1.0 / radius_for(one.count))
   if one.pin == :caught { return at.length() < 1.0 }
-  corners = if one.pin == :stranded { diamond } else { arrow }
+  corners = match one.pin {
+    :stranded => diamond
+    :died => square
+    :washed_out => drop
+    else => arrow
+  }
+
   var is_inside = false
   for i, (x, y) in corners {
     (next_x, next_y) = corners[(i + 1) % corners.size]
@@ -58,7 +64,7 @@ test "however pins crowd together, each number is on the map and can be read" (
     marks.swept[cell] = swept
   }
 
-  placed = lay_out(marks)
+  placed = lay_out(marks, [])
   expect placed.size == (marks.caught + marks.stranded + marks.swept).count(count => count > 0)
   for i, one in placed {
     reach = 5.0 * F64("{one.count}".size)
@@ -67,5 +73,43 @@ test "however pins crowd together, each number is on the map and can be read" (
 
     // Even a crowd of the largest pins pushes none far from its cell.
     expect (one.at - center(one.cell)).length() <= geometry.cell_width * F64(crowd.size)
+  }
+}
+
+// A pond loses at most 10 eels in every other season of six years.
+type Losses = Int where 0 <= it <= 120
+type Ponds = List<(Offset, Offset, Losses, Losses, Eels, Eels)> where it.size <= 4
+
+test "however ponds crowd round a basket, their numbers and their pins can be read" (
+  corner: grid.Cell,
+  caught: Eels,
+  crowd: Ponds,
+) {
+  nothing = List.filled(grid.cell_count, 0)
+  var marks = Marks { caught: nothing, stranded: nothing, swept: nothing }
+  var dug = List<PondMark>()
+  hex = grid.hex_of(corner)
+  basket = grid.Hex { column: hex.column + 1, row: hex.row + 1 }.nearest_cell()
+  marks.caught[basket] = caught
+  for (right, down, died, washed_out, stranded, swept) in crowd {
+    cell = grid.Hex { column: hex.column + right, row: hex.row + down }.nearest_cell()
+    if cell == basket or dug.any(one => one.cell == cell) { continue }
+    dug.push(PondMark { cell, condition: :sound, eels: 10, died, washed_out })
+    marks.stranded[cell] = stranded
+    marks.swept[cell] = swept
+  }
+
+  placed = lay_out(marks, dug)
+  counts =
+    marks.caught + marks.stranded + marks.swept + dug.flat_map(one => [one.died, one.washed_out])
+  expect placed.size == counts.count(count => count > 0)
+  for i, one in placed {
+    reach = 5.0 * F64("{one.count}".size)
+    expect reach <= one.at.x <= geometry.width - reach and 7.0 <= one.at.y <= geometry.height - 7.0
+    for j, other in placed { expect i == j or not covers_number(other, one) }
+
+    for pond in dug {
+      expect not covers_number(one, Placed { ..one, count: pond.eels, at: center(pond.cell) })
+    }
   }
 }

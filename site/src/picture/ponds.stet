@@ -4,9 +4,11 @@ import math { tau }
 import ../rules/grid { Cell }
 import ../rules/plan { Plan }
 import ../rules/pond { Condition }
+import ../rules/pond_marks { PondMark }
 import ../rules/water { Water }
 import ./brush { Pen }
 import ./geometry { Point, center, noise, polar }
+import ./labels { Label }
 
 const radius = 19.0
 
@@ -29,6 +31,20 @@ pub fn paint(pen: Pen, plan: Plan, water: Water) {
       :flooded => paint_waves(pen, cell)
     }
   }
+}
+
+// How many eels each pond holds. That changes as the years pass, so it isn't in the backdrop.
+pub fn paint_numbers(pen: Pen, ponds: [PondMark]) {
+  for one in ponds {
+    ink = if one.condition == :dry { "#3a2710" } else { "white" }
+    brush.write(pen, "{one.eels}", center(one.cell), "bold 15px system-ui, sans-serif", ink)
+  }
+}
+
+// The room that pins have to leave, for a pond's number and some of its bed to show.
+pub fn label(cell: Cell) -> Label {
+  middle = Point { x: 14.0, y: 10.0 }
+  Label { at: center(cell), shape: middle, text: middle }
 }
 
 fn paint_wall(pen: Pen, cell: Cell) {

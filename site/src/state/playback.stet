@@ -3,6 +3,7 @@ import ../rules/calendar { Period, season_ticks, year_ticks }
 import ../rules/challenge { Challenge, Goal }
 import ../rules/marks { Marks }
 import ../rules/outcome { Outcome }
+import ../rules/pond_marks { PondMark }
 import ../rules/tally { Tally }
 import ../rules/water { Water }
 import ./cursor
@@ -55,9 +56,19 @@ pub live period = Period {
 
 pub live pins: Marks? = @run.map(run => Marks(run.world, run.journeys, @period))
 pub live plan = @run?.world.plan else workshop.plan
-pub live has_ponds = not @plan.ponds().is_empty()
 pub live level = @run?.world.level(@shown_tick) else workshop.level
 pub live waters = Water(@plan, @level)
+
+// These go by the same tick as the water does, so no pond is seen to hold eels once it's dry.
+pub live ponds: List<PondMark> = if @run is some(run) {
+  last = @shown_tick / season_ticks
+  is_over = @ticks_done == (last + 1) * season_ticks
+  pond_marks.during(run.seasons, @period.start / season_ticks, last, is_over)
+} else {
+  pond_marks.planned(@plan, @waters)
+}
+
+pub live has_ponds = not @ponds.is_empty()
 
 pub fn start() {
   cursor.cancel()

@@ -1,6 +1,6 @@
 // Says in words what's under the cursor, which is also how a screen reader explores the map.
 import ../rules/grid { Cell }
-import ../rules/pond
+import ../rules/pond_marks { PondMark }
 import ../rules/site { Site }
 import ../state/cursor
 import ../state/playback
@@ -19,13 +19,7 @@ fn name(site: Site) -> Text {
   if site.basket is some(gap) { "{place} with a {gap} cm basket" } else { place }
 }
 
-fn pond_conditions(cell: Cell) -> Text {
-  is_fed = grid.neighbors(cell).any(other => playback.plan.at(other).basket is not none)
-  "{pond.condition(playback.waters, cell).label}.{if is_fed { "" } else { " It touches no basket!" }}"
-}
-
 fn conditions(cell: Cell) -> Text {
-  if playback.plan.at(cell).has_pond { return pond_conditions(cell) }
   if not playback.waters.is_wet(cell) { return "Dry." }
   if playback.plan.at(cell).ground == :sea { return "Eels that get here go free." }
   if playback.waters.outflow(cell) == 0 { return "Still water." }
@@ -38,7 +32,24 @@ fn price(cell: Cell) -> Text {
   "{if days > 0 { "Building takes" } else { "You'd get back" }} {days.abs().with_noun("day", "days")}."
 }
 
+// There's only room for two lines, so this leaves out the counts that are 0.
+fn pond_details(pond: PondMark) -> Text {
+  is_fed = grid.neighbors(pond.cell).any(other => playback.plan.at(other).basket is not none)
+  warning = if is_fed { "" } else { " It touches no basket!" }
+  state = "{pond.condition.label}, with {Int(pond.eels).with_noun("eel", "eels")}.{warning}"
+  marks = playback.pins else return "{state} {price(pond.cell)}"
+  counts = [
+    (pond.died, "died"),
+    (pond.washed_out, "washed out"),
+    (marks.stranded[pond.cell], "stranded"),
+    (marks.swept[pond.cell], "swept past"),
+  ]
+  losses = counts.filter(((count, _)) => count > 0).map(((count, how)) => "{count} {how}")
+  if losses.is_empty() { state } else { "{state} {losses.join(", ")}." }
+}
+
 fn details(cell: Cell) -> Text {
+  if playback.ponds.first_where(one => one.cell == cell) is some(pond) { return pond_details(pond) }
   marks = playback.pins else return "{conditions(cell)} {price(cell)}"
   "{marks.caught[cell]} caught, {marks.stranded[cell]} stranded, {marks.swept[cell]} swept past."
 }

@@ -1,7 +1,8 @@
 import ../rules/marks { Marks }
+import ../rules/pond_marks { PondMark }
 
 // What the pins on the map mean, and what each kind adds up to.
-pub view Legend(marks: Marks) {
+pub view Legend(marks: Marks, ponds: [PondMark]) {
   <ul class="legend" aria-label="On the map">
     <li><i class="caught"></i>"{marks.caught.sum()} caught"</li>
     <li><i class="stranded"></i>"{marks.stranded.sum()} stranded"</li>
@@ -11,5 +12,9 @@ pub view Legend(marks: Marks) {
     >
       <i class="swept"></i>"{marks.swept.sum()} swept past by floods"
     </li>
+    if not ponds.is_empty() {
+      <li><i class="died"></i>"{ponds.sum(one => one.died)} died in ponds"</li>
+      <li><i class="washed-out"></i>"{ponds.sum(one => one.washed_out)} washed out"</li>
+    }
   </ul>
 }

@@ -6,6 +6,7 @@ import ../picture/eels
 import ../picture/geometry
 import ../picture/overlay
 import ../picture/pins
+import ../picture/ponds
 import ../rules/calendar
 import ../rules/scouts
 import ../rules/wetland { Level }
@@ -38,6 +39,7 @@ fn animate(canvas: HTMLCanvasElement) {
     for ripple in shown.ripples { overlay.paint_ripple(pen, ripple, seconds) }
 
     if playback.is_building { paint_building(pen, seconds) } else { paint_run(pen) }
+    ponds.paint_numbers(pen, playback.ponds)
   }
 }
 
@@ -52,7 +54,7 @@ fn current_backdrop(edit painted: Map<Level, Backdrop>) -> Backdrop {
 fn paint_run(pen: Pen) {
   if playback.run is some(run) { eels.paint(pen, run.journeys, playback.time) }
   if cursor.cell is some(cell) { overlay.paint_cursor(pen, cell) }
-  if playback.pins is some(marks) { pins.paint(pen, marks) }
+  if playback.pins is some(marks) { pins.paint(pen, marks, playback.ponds) }
 }
 
 fn paint_building(pen: Pen, seconds: F64) {
