@@ -10,6 +10,7 @@ import ./views/about { Masthead }
 import ./views/brief { Brief, ChallengeTabs, Verdict }
 import ./views/controls { PlaybackControls }
 import ./views/ledger { Ledger }
+import ./views/food_report { FoodReport }
 import ./views/gauge { Gauge }
 import ./views/legend { Legend }
 import ./views/map { WetlandMap }
@@ -48,7 +49,10 @@ view Page() {
         <Stage/>
         <Sidebar/>
         <Timeline/>
-        if playback.years_seen.size > 0 { <Report/> }
+        if playback.years_seen.size > 0 and playback.run is some(run) {
+          <Report/>
+          if playback.shows_meals { <FoodReport years={run.food[..playback.years_seen.size]}/> }
+        }
       </tabs.Panel>
     </main>
     <toasts.ToastList/>

@@ -69,6 +69,7 @@ pub live ponds: List<PondMark> = if @run is some(run) {
 }
 
 pub live has_ponds = not @ponds.is_empty()
+pub live shows_meals = progress.current.needs_meals or @has_ponds
 
 pub fn start() {
   cursor.cancel()

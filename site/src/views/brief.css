@@ -13,7 +13,7 @@ p { font-size: 0.9rem; line-height: 1.4; }
 }
 
 ul { margin: 0; padding: 0; }
-li { display: flex; align-items: center; gap: 0.45rem; margin: 0; font-size: 0.88rem; line-height: 1.6; }
+li { display: flex; align-items: center; gap: 0.45rem; margin: 0; padding: 0.15em 0; font-size: 0.88rem; line-height: 1.3; }
 li :global(svg) { flex: none; }
 .met, .won { color: var(--escaped); }
 .won { position: relative; }

@@ -1,6 +1,9 @@
 // The water in each season of the challenge. It's a forecast while the player builds, and then
 // the way to each season's map.
+import icons { Icon }
 import ../rules/calendar { Season, Weather }
+import ../rules/food
+import ../rules/outcome { Outcome }
 import ../rules/tally { Tally }
 import ../rules/wetland { Level }
 import ../state/playback
@@ -17,6 +20,8 @@ pub view Timeline() {
     <p>
       if playback.is_building {
         "The water to come. Most eels run in autumn. Pick a season to see your plan in its water."
+      } else if playback.shows_meals {
+        "The large eels caught in each season, and under it, how many were eaten. Pick a season to see its map."
       } else {
         "The large eels caught in each season. Pick a season to see its map."
       }
@@ -32,7 +37,26 @@ view Year(year: Int, weather: Weather) {
         <SeasonButton year={year} season={season} level={weather.level(season)}/>
       }
     </div>
+    if playback.shows_meals and playback.run is some(run) {
+      <ul class="meals" aria-label="Eaten in year {year + 1}">
+        for season in Season.all { <Eaten run={run} year={year} season={season}/> }
+      </ul>
+    }
   </div>
+}
+
+view Eaten(run: Outcome, year: Int, season: Season) {
+  live is_over = playback.ticks_seen >= calendar.season(year, season).end
+  live is_missed = @is_over and run.challenge.needs_meals and food.is_hungry(run.seasons, year, season)
+
+  <li class.hungry={@is_missed}>
+    if @is_over {
+      <Icon name={icons.utensils}/>
+      <span class="sr-only">"{season.label}: "</span>
+      "{run.seasons[calendar.season_index(year, season)].eaten}"
+      <span class="sr-only">" eaten{if @is_missed { ", which missed the goal" } else { "" }}"</span>
+    }
+  </li>
 }
 
 view SeasonButton(year: Int, season: Season, level: Level) {
