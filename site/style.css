@@ -51,3 +51,9 @@ aside { grid-row: span 2; display: grid; gap: 0.75rem; padding: 1rem; border-rad
   aside { display: contents; }
   .brief { order: -1; }
 }
+
+/* With its headings on two lines, all of the table of meals fits a phone. */
+@media (width < 44rem) {
+  .food :is(th, td) { padding-inline: 0.35rem; }
+  .food th { white-space: normal; }
+}

@@ -1,5 +1,6 @@
 import test_tabs { css, wait }
 import ./player { looks_wet, open_game }
+import ./rules/samples
 
 with test_tabs
 
@@ -36,6 +37,7 @@ test "the first screen credits the Gunditjmara, and the dialogs open and close" 
   tab.press("escape")
   tab.click("How it works")
   expect tab.has_text(css("dialog"), "Eels follow the current.")
+  expect tab.has_text(css("dialog"), "A pond is sound while there's water beside it")
   tab.click("Back to the wetland")
   expect tab.count(css("dialog")) == 0
 }
@@ -52,6 +54,25 @@ test "it fits a phone, where a tap builds and a swipe only scrolls" {
   expect player.days_left(tab) == 36 and not tab.overflows_horizontally(css("html"))
   player.run_to_end(tab)
   expect not tab.overflows_horizontally(css("html"))
+}
+
+test "the Pond tool, the meals and their table fit a phone" {
+  set_time_limit(120s)
+  tab = open_game()
+  tab.resize(360, 800)
+  player.load_works(tab, samples.lower_cut + [(3, 3, :set_basket(5))])
+  tab.click("8. The lean years")
+  tab.click("Pond")
+  player.touch(tab, 3, 2)
+  tab.finger_up()
+  expect player.days_left(tab) == 20 and not tab.overflows_horizontally(css("html"))
+  tab.click("How it works")
+  expect not tab.overflows_horizontally(css("dialog"))
+  tab.click("Back to the wetland")
+  player.run_to_end(tab)
+  expect not tab.overflows_horizontally(css("html"))
+  parts = tab.bounding_boxes(css(".meals li, .legend li, .food th"))
+  expect parts.size == 24 + 5 + 6 and parts.all(part => 0.0 <= part.x <= 360.0 - part.width)
 }
 
 test "no run of clicks and keys breaks the page" {
@@ -74,6 +95,31 @@ test "in any window, the map's words stay off it, and the longest don't move the
       expect player.inspected(tab).starts_with("Deep channel with a 4 cm basket.")
       map = tab.bounding_box(css("canvas"))
       expect not tab.bounding_boxes(css("figcaption > *")).any(words => words.overlaps(map))
+      expect tab.bounding_box(css(".map-bar")) == controls
+    }
+  }
+}
+
+test "in any window, a pond's longest descriptions don't move the controls" {
+  set_time_limit(120s)
+  tab = open_game()
+  player.load_works(tab, samples.spare_basket + [(3, 2, :dig_pond)])
+  tab.click("6. Built to last")
+  tab.click("Flood")
+  tab.click("Remove")
+  for is_building in [true, false] {
+    if not is_building {
+      player.run_to_end(tab)
+      tab.click("Autumn, year 5")
+      tab.click("Since the start")
+    }
+
+    for width in [390, 720, 970, 1280] {
+      tab.hover(css("h1"))
+      tab.resize(width, 1000)
+      controls = tab.bounding_box(css(".map-bar"))
+      player.point(tab, 3, 2)
+      expect player.inspected(tab).contains("Flooded, with 0 eels. It touches no basket! ")
       expect tab.bounding_box(css(".map-bar")) == controls
     }
   }

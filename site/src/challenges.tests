@@ -114,7 +114,7 @@ test "two challenges with a fourth goal follow the sixth, and a hungry season lo
   expect tab.texts(css(".brief li")) == [
     "Met: Catch 15 or more large eels",
     "Met: Let 30 or more large eels reach the sea",
-    "Met: Waste 10 or fewer (small or stranded)",
+    "Met: Waste 10 or fewer (small, stranded or dead in a pond)",
     "Missed: Eat 6 large eels in every season but year 1's summer",
   ]
   expect tab.texts(css(".verdict h3, .verdict p")) == [

@@ -68,8 +68,7 @@ pub live ponds: List<PondMark> = if @run is some(run) {
   pond_marks.planned(@plan, @waters)
 }
 
-pub live has_ponds = not @ponds.is_empty()
-pub live shows_meals = progress.current.needs_meals or @has_ponds
+pub live shows_meals = progress.current.needs_meals or not @ponds.is_empty()
 
 pub fn start() {
   cursor.cancel()

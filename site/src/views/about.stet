@@ -1,6 +1,8 @@
 // The page's heading and credit, and the two dialogs that explain the game.
 import widgets/dialog { Dialog }
+import ../rules/meals
 import ../rules/migration { breeders_needed }
+import ../rules/pond
 
 table Topic | title: Str {
   rules     | "How it works"
@@ -53,6 +55,17 @@ view Rules() {
     <li>
       <b>"Large eels breed at sea. "</b>
       "If fewer than {breeders_needed} get there in a year, fewer eels come in the next."
+    </li>
+    <li>
+      <b>"People need {meals.need} large eels a season. "</b>
+      "As a season ends, each basket's large catch goes into the sound ponds that touch it, which "
+      "hold {pond.capacity} each. People eat from what's left, and share any more with neighbors. If "
+      "they're still hungry, they take eels from the ponds."
+    </li>
+    <li>
+      <b>"A pond is sound while there's water beside it, but not over it. "</b>
+      "If a season begins with it dry, its eels die, and count as waste. If it's flooded, they're "
+      "washed out. A pond changes nothing about where water or eels go."
     </li>
   </ul>
   <p>

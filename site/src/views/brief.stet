@@ -24,7 +24,7 @@ fn demand(challenge: Challenge, goal: Goal) -> Text {
   match goal {
     :harvest => "Catch {challenge.least_catch} or more large eels"
     :breeders => "Let {breeders_needed} or more large eels reach the sea"
-    :waste if playback.has_ponds => "Waste {challenge.most_wasted} or fewer (small, stranded or dead in a pond)"
+    :waste if playback.shows_meals => "Waste {challenge.most_wasted} or fewer (small, stranded or dead in a pond)"
     :waste => "Waste {challenge.most_wasted} or fewer (small or stranded)"
     :meals => "Eat {meals.need} large eels in every season but year 1's summer"
   }

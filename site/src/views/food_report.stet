@@ -23,13 +23,15 @@ fn is_missed(record: FoodRow, field: Str) -> Bool {
 
 pub view FoodReport(years: [Food]) {
   live rows = List.filled_by(years.size, i => row(i, years[i]))
+
+  // Without arrows for sorting, the headings fit a phone.
   live columns = [
-    column("year", "Year"),
-    column("eaten", "Eaten"),
-    column("shared", "Shared"),
-    column("died", "Died"),
-    column("washed_out", "Washed out"),
-    column("in_ponds", "Still in ponds"),
+    column("year", "Year", sortable: false),
+    column("eaten", "Eaten", sortable: false),
+    column("shared", "Shared", sortable: false),
+    column("died", "Died", sortable: false),
+    column("washed_out", "Washed out", sortable: false),
+    column("in_ponds", "Still in ponds", sortable: false),
   ]
   live table = data_table.table(@rows, one => "{one.year}", @columns)
 
