@@ -7,14 +7,14 @@ import ./migration { breeders_needed }
 import ./tally { Tally }
 
 pub table Challenge | title: Str         | least_catch: Int | most_wasted: Int | needs_meals: Bool {
-  basket            | "The first basket" | 15               | 10 | false
-  current           | "Turn the current" | 25               | 10 | false
-  drought           | "The big dry"      | 25               | 10 | false
-  flood             | "The big wet"      | 25               | 10 | false
-  marsh             | "High and dry"     | 25               | 2 | false
-  generations       | "Built to last"    | 20 | 10 | false
-  food | "Food all year" | 15 | 10 | true
-  lean | "The lean years" | 15 | 10 | true
+  basket            | "The first basket" | 15               | 10               | false
+  current           | "Turn the current" | 25               | 10               | false
+  drought           | "The big dry"      | 25               | 10               | false
+  flood             | "The big wet"      | 25               | 10               | false
+  marsh             | "High and dry"     | 25               | 2                | false
+  generations       | "Built to last"    | 20               | 10               | false
+  food              | "Food all year"    | 15               | 10               | true
+  lean              | "The lean years"   | 15               | 10               | true
 }
 
 pub Challenge is Json
@@ -93,7 +93,8 @@ pub fn Challenge.first_miss(self, years: [Tally], food: [Food]) -> Miss? {
 
   claim every year, tally in years {
     every goal: Goal {
-      @accepts(goal, tally, food[year]) or (result is some(miss) and not miss.comes_after(year, goal))
+      @accepts(goal, tally, food[year])
+        or (result is some(miss) and not miss.comes_after(year, goal))
     }
   }
 

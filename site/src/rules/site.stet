@@ -39,7 +39,9 @@ pub data Site {
   has_pond: Bool = false,
 }
 
-pub fn pond_cost(ground: Ground) -> Int { if ground == :rise { 6 } else { 3 } }
+pub fn pond_cost(ground: Ground) -> Int {
+  if ground == :rise { 6 } else { 3 }
+}
 
 // The height that water has to top to cover this site.
 pub fn Site.floor(self) -> Height {
@@ -98,8 +100,11 @@ pub fn Site.after(self, change: Change) -> Site fails Refusal {
   }
 
   claim if change == :dig_pond {
-    succeeds == (@ground is :marsh | :flat | :rise
-      and @stonework == :untouched and @basket is none and not @has_pond)
+    succeeds
+      == (@ground is :marsh | :flat | :rise
+        and @stonework == :untouched
+        and @basket is none
+        and not @has_pond)
   }
 
   claim if @has_pond { succeeds == (change == :clear) }

@@ -24,7 +24,8 @@ fn demand(challenge: Challenge, goal: Goal) -> Text {
   match goal {
     :harvest => "Catch {challenge.least_catch} or more large eels"
     :breeders => "Let {breeders_needed} or more large eels reach the sea"
-    :waste if playback.shows_meals => "Waste {challenge.most_wasted} or fewer (small, stranded or dead in a pond)"
+    :waste if playback.shows_meals =>
+      "Waste {challenge.most_wasted} or fewer (small, stranded or dead in a pond)"
     :waste => "Waste {challenge.most_wasted} or fewer (small or stranded)"
     :meals => "Eat {meals.need} large eels in every season but year 1's summer"
   }
@@ -73,7 +74,8 @@ pub view Brief() {
 }
 
 view GoalLine(goal: Goal) {
-  live is_missed = List.filled_by(playback.years_seen.size, year => playback.has_missed(goal, year)).has(true)
+  live is_missed =
+    List.filled_by(playback.years_seen.size, year => playback.has_missed(goal, year)).has(true)
 
   <li class.missed={@is_missed} class.met={playback.has_seen_all and not @is_missed}>
     if @is_missed {
@@ -93,7 +95,9 @@ pub view Verdict(run: Outcome) {
       <h3>{shortfall(run, miss)}</h3>
       <p>{advice.for_miss(run, miss).text()}</p>
     } else {
-      <h3>"{if run.challenge.needs_meals { "Food all year" } else { "A steady catch" }}, and eels to come."</h3>
+      <h3>
+        "{if run.challenge.needs_meals { "Food all year" } else { "A steady catch" }}, and eels to come."
+      </h3>
       <p>
         "You caught {run.years.sum(year => year.large_caught)} large eels, and {run.years.sum(year => year.large_escaped)} went free to breed."
       </p>

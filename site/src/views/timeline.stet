@@ -47,7 +47,8 @@ view Year(year: Int, weather: Weather) {
 
 view Eaten(run: Outcome, year: Int, season: Season) {
   live is_over = playback.ticks_seen >= calendar.season(year, season).end
-  live is_missed = @is_over and run.challenge.needs_meals and food.is_hungry(run.seasons, year, season)
+  live is_missed =
+    @is_over and run.challenge.needs_meals and food.is_hungry(run.seasons, year, season)
 
   <li class.hungry={@is_missed}>
     if @is_over {
