@@ -98,6 +98,17 @@ pub fn for_miss(run: Outcome, miss: Miss) -> Advice {
       == (died > run.years[miss.year].stranded and died > run.years[miss.year].small_caught)
   }
 
+  claim if miss.goal == :meals and run.food[miss.year].hunger is some(hunger) {
+    so_far = run.seasons[..4 * miss.year + Int(hunger.season) + 1]
+    died = any one in so_far { one.died() > 0 }
+    washed_out = any one in so_far { one.washed_out() > 0 }
+    shared = any one in so_far { one.shared > 0 }
+    (result == :dig_by_water) == died
+      and (result == :dig_higher) == (washed_out and not died)
+      and (result == :dig_pond) == (shared and not washed_out and not died)
+      and (result == :catch_more) == not (shared or washed_out or died)
+  }
+
   year = run.years[miss.year]
   match miss.goal {
     :harvest => for_poor_catch(run, miss.year)

@@ -25,6 +25,9 @@ pub type Outcome {
   claim every year in 0..@years.size { migration.is_stocked(@journeys, year) }
   // Each row of the table is the count of its own year.
   claim every year, row in @years { row.is_count_of(@journeys, calendar.year(year)) }
+  claim every index in 0..@seasons.size { meals.is_balanced(@seasons, index, @journeys) }
+  claim every index in 0..@seasons.size { meals.follows_on(@seasons, index, @world) }
+  claim every year, row in @food { row.is_sum_of(@seasons, year) }
   // A win means that the eels met every goal in every year, and a loss names the first one missed.
   claim if @miss is some(miss) {
     0 <= miss.year < @years.size

@@ -58,6 +58,7 @@ pub fn Plan.baskets(self) -> List<Cell> {
 // They're in reading order.
 pub fn Plan.ponds(self) -> List<Cell> {
   claim every cell: Cell { result.has(cell) == @at(cell).has_pond }
+  claim every i in 1..result.size { result[i - 1] < result[i] }
 
   List.filled_by(cell_count, i => Cell(i)).filter(cell => @at(cell).has_pond)
 }

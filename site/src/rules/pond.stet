@@ -27,13 +27,24 @@ pub data Pond { cell: Cell, condition: Condition, carried_over: Stock, eels: Sto
 
 // The pond just after a season has begun with this water.
 pub fn Pond.new(cell: Cell, water: Water, carried_over: Stock) -> Pond {
+  claim result.cell == cell and result.carried_over == carried_over
+  claim result.condition == condition(water, cell) and result.eels == result.kept()
+  claim result.died() == (if condition(water, cell) == :dry { carried_over } else { 0 })
+  claim result.washed_out() == (if water.is_wet(cell) { carried_over } else { 0 })
+
   now = condition(water, cell)
   Pond { cell, condition: now, carried_over, eels: if now == :sound { carried_over } else { 0 } }
 }
 
-pub fn Pond.died(self) -> Stock { if @condition == :dry { @carried_over } else { 0 } }
+pub fn Pond.died(self) -> Stock {
+  if @condition == :dry { @carried_over } else { 0 }
+}
 
-pub fn Pond.washed_out(self) -> Stock { if @condition == :flooded { @carried_over } else { 0 } }
+pub fn Pond.washed_out(self) -> Stock {
+  if @condition == :flooded { @carried_over } else { 0 }
+}
 
 // The eels that it has from the season's start, until the catch and the meals at its end.
-pub fn Pond.kept(self) -> Stock { if @condition == :sound { @carried_over } else { 0 } }
+pub fn Pond.kept(self) -> Stock {
+  if @condition == :sound { @carried_over } else { 0 }
+}
