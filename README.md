@@ -39,7 +39,7 @@ These were decided here.
 - A drag belongs to the pointer that began it. Other presses, Enter and Space are ignored until it ends.
 - Works are saved in the browser's local storage, so a browser's crash may lose the last minute's work.
 - Every tab shares one plan. A tab takes the newest before it changes anything, and can't undo another tab's work.
-- A pin or a basket's tag moves aside if it would cover another's text. The map scrolls to follow the arrow keys.
+- A pin or a basket's tag moves aside if it would cover another's text, or a pond's number. The map scrolls to follow the arrow keys.
 - A loss gets advice on the first goal that was missed. If that's a short catch, the plan has a basket, and the year ends with no way for water to get from the lake to the sea, the advice says that the dams stopped all the water and left eels waiting. It names each season of that year in which they did, and suggests removing a dam or cutting a way around it.
 - A *lost catch* is a large eel that's thicker than the gaps of at least one basket in the plan. If a catch is short though a basket was working in the autumn's current, and the dams aren't to blame, the advice goes by the lost catches that were stranded in that year. If they would have brought its catch up to the goal, it's about stranding, and otherwise it's that eels follow the current. This is a rule of thumb, since nobody can know that those eels would have met a basket.
 - The advice on too few breeders needn't mention a dam, even if one was the cause.
@@ -64,6 +64,12 @@ These are the owner's rules.
 - Too much waste gets the first of those if that year's pond deaths outnumber its stranded eels, and also its small catch.
 - Meals are shown in those two challenges, or with a pond in the plan.
 
+These were decided here.
+
+- A pond's number is what it holds at the moment that's shown. A season that you pick is shown at its end, after the meals. While you plan, every pond holds 0.
+- Only the two challenges with the fourth goal mark a hungry season, since no other can miss it.
+- A pond leaves its cell's ground as it was. So eels still linger on one in the marsh, and can be stranded there, or swept past on one in the flats.
+
 ## What's proved
 
 These hold for any plan and any weather, whenever the code returns. It isn't proved that it never panics. The wetland's heights, each year's weather and each challenge's targets are taken as their tables give them. The files are in site/src/rules.
@@ -74,10 +80,12 @@ These hold for any plan and any weather, whenever the code returns. It isn't pro
 - **Baskets** (eel, journey). An eel is only caught at a basket whose gaps are narrower than it is. Such a basket always holds it, unless a flood is going over.
 - **Counting** (tally). At any moment, each eel that has entered is under exactly one of the four headings. Each figure for a period counts just the eels whose own moves put them there, as large from 5 cm and small below that. None is lost or counted again where two periods meet.
 - **Breeding** (migration). 150 eels enter in the first year, and after any year in which 30 or more large ones reached the sea. In any other year, from 75 to 149 do.
-- **The table and the verdict** (outcome, challenge). A run has the plan and the challenge that it was given, and each year's figures are the count of that year's journeys. It wins exactly when those eels meet all three goals in every year. Otherwise it names the first goal missed in the first year that missed one. Putting these on the page is only tested.
+- **Ponds and meals** (pond, meals). In every run, at each season's end, the large eels caught so far add up to those eaten, shared, dead, washed out and in ponds. No pond holds more than 10, or any eel while it's dry or flooded. People eat at most 6 in a season, and exactly 6 if it shares an eel or ends with one stored. Ponds start empty. Each is sound, dry or flooded as its season's water makes it, and all that it was left with dies if it's dry, or is washed out if it's flooded.
+- **Filling and emptying** (meals). Storing a basket's catch fills just the sound ponds that touch it, each before the next, and leaves eels over only if those are full. Taking eels out empties each pond before the next. That a season takes these steps in the right order, a basket at a time, is only tested.
+- **The table and the verdict** (outcome, challenge, food). A run has the plan and the challenge that it was given. Each year's figures are the count of that year's journeys, and the sum of its seasons' meals. It wins exactly when those eels and meals meet all of the challenge's goals in every year, with deaths in ponds counted as waste. Otherwise it names the first goal missed in the first year that missed one, and for meals, that year's first hungry season. Putting these on the page is only tested.
 - **The map** (marks). A cell's caught and stranded marks count just the eels that ended that way in that cell and period, and they add up to the period's counts. No eel is marked as swept past if it would slip through every basket. A cell's swept mark counts all the others that a flood was found to have taken there in that period. Finding those, and painting the marks, are only tested.
-- **Building** (site, plan). The days spent and the days left always add up to 40, and neither is negative. A change that its place allows is built exactly when there are days for it, and touches no other cell. One that's refused changes nothing. What each work costs is only tested.
-- **Advice** (advice). The advice that dams stopped the water is chosen exactly when the catch was short, the plan has a basket, and no water is running as that year ends. Its seasons are exactly those of that year in which none ran. Otherwise a short catch is blamed on stranding or on the current exactly when a basket was working in the autumn's current. It's stranding if that year's stranded lost catches would have made up the catch, so you're never told then that eels follow the current. How much current a basket has is only tested.
+- **Building** (site, plan). The days spent and the days left always add up to 40, and neither is negative. A change that its place allows is built exactly when there are days for it, and touches no other cell. One that's refused changes nothing. A place allows a pond exactly when it's marsh, flats or a stony rise with nothing built on it, and then allows nothing but removal. What each work costs is only tested.
+- **Advice** (advice). The advice that dams stopped the water is chosen exactly when the catch was short, the plan has a basket, and no water is running as that year ends. Its seasons are exactly those of that year in which none ran. Otherwise a short catch is blamed on stranding or on the current exactly when a basket was working in the autumn's current. It's stranding if that year's stranded lost catches would have made up the catch, so you're never told then that eels follow the current. How much current a basket has is only tested. A hungry season gets the first of its four pieces of advice that applies by its end. Waste is blamed on ponds exactly when that year's deaths in them outnumber both its stranded eels and its small catch.
 
 ## What's only tested
 
@@ -85,15 +93,18 @@ These hold for any plan and any weather, whenever the code returns. It isn't pro
 - That water runs exactly when it has a way from the lake to the sea, and that only dams can shut that way.
 - That the generator is fair, so that eels really do divide as the water does, and linger for three ticks in four among reeds.
 - The eels' sizes, each season's share of them, and just how many come after a lack of breeders.
-- Which changes each kind of place allows, and how many days each takes.
+- Which changes each kind of place allows, apart from ponds, and how many days each takes.
+- That ponds change no water, journey or swept mark. Drawn plans are compared with and without their ponds.
+- The order of a season's steps. Meals and ponds are compared with a plain reading of the rules, an eel at a time, on drawn plans.
+- What the map shows of each pond, and the pins for what it lost (pond_marks).
 - Which eels a flood took past the baskets, and where and when. That's compared with a plain reading of the rule, on drawn plans.
 - Which of the other advice is given, and how any advice is put into words.
 - That each challenge can be won.
-- All that the page draws and does, including drags, keys, touch, undo and saving, and that it shows the run of the chosen challenge. The tests read the table, the verdict, the canvas's colors, and each pin's number, kind and place. That pins and tags keep clear of each other is tested on drawn crowds of up to four cells' pins, or ten baskets. The tests take a number as it's handed to the canvas, and check that one leaves ink, but don't make out its digits from the pixels.
+- All that the page draws and does, including drags, keys, touch, undo and saving, and that it shows the run of the chosen challenge. The tests read the table, the verdict, the canvas's colors, and each pin's number, kind and place. That pins and tags keep clear of each other is tested on drawn crowds of up to four cells' pins, four ponds round a basket, or ten baskets. The tests take a number as it's handed to the canvas, and check that one leaves ink, but don't make out its digits from the pixels.
 
 ## What's checked as it runs
 
-Indexes, arithmetic and `require` lines are checked at run time wherever they aren't proved. Saved works are built again a step at a time, so a step that its place or the budget refuses is left out. A save that can't be read, such as one with a 9 cm gap, gives an empty plan.
+Indexes, arithmetic and `require` lines are checked at run time wherever they aren't proved. Saved works are built again a step at a time, so a step that its place or the budget refuses is left out. A save that can't be read, such as one with a 9 cm gap, gives an empty plan. Saves from before there were ponds still load, but that older page can't read a plan with a pond, or progress that names a new challenge.
 
 ## The code
 
