@@ -10,6 +10,10 @@ It's inspired by the eel channels of the Gunditjmara people at Budj Bim, in Aust
 
 It's written in Stet, whose pages are experimental. This one has only been tried in Chromium.
 
+## Open question
+
+**Where should carried eels go if the first sound pond hasn't room for them all?** The ticket on carrying sends them all there, but no pond may hold more than 10, and that rule was kept. For now the rest go to the next sound pond, and so on in reading order. Any that fit nowhere die or are washed out in the pond that they were in. They could instead be lost as soon as the first pond is full, or be eaten or shared.
+
 ## How to play
 
 1. Pick a tool, and click or drag on the map. The arrow keys and Enter work too, Escape gives up a drag, and Ctrl+Z undoes.
@@ -51,11 +55,15 @@ These must always hold.
 - At each season's end, every large eel caught so far is exactly one of eaten, shared, died, washed out or in a pond.
 - No pond holds more than 10, or any eel while it's dry or flooded.
 - Nobody goes hungry in a season that shares an eel, or ends with one stored.
+- Carrying changes no eel's journey, and no count of eels caught, escaped, stranded or still swimming. It changes no result or advice for a plan with fewer than two ponds.
 
 These are the owner's rules.
 
 - Ponds are dug one at a time, on marsh or flats for 3 days, or on a stony rise for 6. A pond shares its cell with no other work. It changes no water and no eel's journey.
-- A pond is *flooded* while its own cell is wet, *dry* while neither that nor any touching cell is, and otherwise *sound*. As a season begins, the eels in a dry pond die, and those in a flooded one are washed out.
+- A pond is *flooded* while its own cell is wet, *dry* while neither that nor any touching cell is, and otherwise *sound*.
+- As a season begins, in every challenge, people carry the eels of each dry or flooded pond to the first pond that's sound in the new season. It can be anywhere, and needn't touch a basket. This takes no work days. Eels that are left in a dry pond die, and those left in a flooded one are washed out.
+- A carried eel adds nothing to waste, gets no pin, and doesn't affect the advice. It's then like any other in its new pond, and isn't taken back just because its old pond recovers.
+- The map shows the ponds' new numbers from the season's start. A pond's description says how many eels were carried out of it in the period shown, unless that's 0.
 - People need 6 large eels a season. As each season ends, in every challenge, each basket's large catch goes into the sound ponds that touch it. People eat up to 6 of what's left, and the rest is shared with neighbors. Then they take what they still need from any ponds. Small eels are never stored or eaten.
 - Baskets and ponds go in reading order, and each pond is filled, or emptied, before the next. Ponds start empty, and keep their eels from year to year.
 - A stored eel stays counted as caught, at its basket. One that dies in a pond also adds to that year's waste. One that's washed out is neither waste nor a breeder.
@@ -66,6 +74,9 @@ These are the owner's rules.
 
 These were decided here.
 
+- Carrying never fills a pond past 10. The rest go to the next sound pond, as the open question above says. Room is counted as the season begins, before its catch and its meals.
+- An eel that's carried out of the same pond twice in a period counts twice in its description.
+- A pond that touches no basket still gets its warning, though eels can be carried to it.
 - A pond's number is what it holds at the moment that's shown. A season that you pick is shown at its end, after the meals. While you plan, every pond holds 0.
 - Only the two challenges with the fourth goal mark a hungry season, since no other can miss it.
 - A pond leaves its cell's ground as it was. So eels still linger on one in the marsh, and can be stranded there, or swept past on one in the flats.
