@@ -22,14 +22,13 @@ pub type Meals { pub readonly ponds: List<Pond>, pub readonly eaten: Int, pub re
   claim @eaten == 6 or (@shared == 0 and every one in @ponds { one.eels == 0 })
 
 pub fn Meals.died(self) -> Int {
-  claim result == @ponds.sum(one => if one.condition == :dry { Int(one.carried_over) } else { 0 })
+  claim result == @ponds.sum(one => if one.condition == :dry { Int(one.leftover) } else { 0 })
 
   @ponds.sum(one => Int(one.died()))
 }
 
 pub fn Meals.washed_out(self) -> Int {
-  claim result
-    == @ponds.sum(one => if one.condition == :flooded { Int(one.carried_over) } else { 0 })
+  claim result == @ponds.sum(one => if one.condition == :flooded { Int(one.leftover) } else { 0 })
 
   @ponds.sum(one => Int(one.washed_out()))
 }
@@ -59,7 +58,7 @@ pub spec fn follows_on(seasons: [Meals], index: Int, world: World) -> Bool {
     and every i, one in ponds {
       one.cell == world.plan.ponds()[i]
         and one.condition == pond.condition(world.water(index * season_ticks), one.cell)
-        and one.carried_over == (if index == 0 { 0 } else { seasons[index - 1].ponds[i].eels })
+        and one.leftover == (if index == 0 { 0 } else { seasons[index - 1].ponds[i].eels })
     }
 }
 
@@ -99,7 +98,7 @@ fn pass_season(before: [Pond], water: Water, caught: [Int]) -> Meals {
   claim every i, one in result.ponds {
     one.cell == before[i].cell
       and one.condition == pond.condition(water, one.cell)
-      and one.carried_over == before[i].eels
+      and one.leftover == before[i].eels
   }
 
   claim result.eaten + result.shared + result.died() + result.washed_out() + result.in_ponds()
@@ -135,7 +134,7 @@ spec fn differ_only_in_eels(before: [Pond], after: [Pond]) -> Bool {
   after.size == before.size and every i, one in after {
     one.cell == before[i].cell
       and one.condition == before[i].condition
-      and one.carried_over == before[i].carried_over
+      and one.leftover == before[i].leftover
   }
 }
 

@@ -46,7 +46,7 @@ test "the first basket in reading order gets the room in a pond that two of them
   ponds = [cell_at(4, 1), cell_at(5, 1)].map(cell => Pond {
     cell,
     condition: :sound,
-    carried_over: 0,
+    leftover: 0,
     eels: 0,
   })
 

@@ -21,30 +21,30 @@ pub fn condition(water: Water, cell: Cell) -> Condition {
   if grid.neighbors(cell).any(other => water.is_wet(other)) { :sound } else { :dry }
 }
 
-// A pond in one season. It had `carried_over` eels when the last season ended, and now has `eels`.
-pub data Pond { cell: Cell, condition: Condition, carried_over: Stock, eels: Stock }
+// A pond in one season. It had `leftover` eels when the last season ended, and now has `eels`.
+pub data Pond { cell: Cell, condition: Condition, leftover: Stock, eels: Stock }
   where condition == :sound or eels == 0
 
 // The pond just after a season has begun with this water.
-pub fn Pond.new(cell: Cell, water: Water, carried_over: Stock) -> Pond {
-  claim result.cell == cell and result.carried_over == carried_over
+pub fn Pond.new(cell: Cell, water: Water, leftover: Stock) -> Pond {
+  claim result.cell == cell and result.leftover == leftover
   claim result.condition == condition(water, cell) and result.eels == result.kept()
-  claim result.died() == (if condition(water, cell) == :dry { carried_over } else { 0 })
-  claim result.washed_out() == (if water.is_wet(cell) { carried_over } else { 0 })
+  claim result.died() == (if condition(water, cell) == :dry { leftover } else { 0 })
+  claim result.washed_out() == (if water.is_wet(cell) { leftover } else { 0 })
 
   now = condition(water, cell)
-  Pond { cell, condition: now, carried_over, eels: if now == :sound { carried_over } else { 0 } }
+  Pond { cell, condition: now, leftover, eels: if now == :sound { leftover } else { 0 } }
 }
 
 pub fn Pond.died(self) -> Stock {
-  if @condition == :dry { @carried_over } else { 0 }
+  if @condition == :dry { @leftover } else { 0 }
 }
 
 pub fn Pond.washed_out(self) -> Stock {
-  if @condition == :flooded { @carried_over } else { 0 }
+  if @condition == :flooded { @leftover } else { 0 }
 }
 
 // The eels that it has from the season's start, until the catch and the meals at its end.
 pub fn Pond.kept(self) -> Stock {
-  if @condition == :sound { @carried_over } else { 0 }
+  if @condition == :sound { @leftover } else { 0 }
 }
