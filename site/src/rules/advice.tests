@@ -150,9 +150,9 @@ test "eels that are washed out are neither waste nor breeders, and call for high
 
 test "deaths in a pond come first, even if eels were washed out too" {
   works = lower_cut + [(9, 3, :set_basket(5)), (9, 2, :dig_pond), (10, 6, :dig_pond)]
-  so_far = Outcome(samples.built(works), :lean).seasons[..15]
+  so_far = Outcome(samples.built(works), :lean).seasons[..17]
   expect so_far.any(one => one.washed_out() > 0)
-  expect hunger(:lean, works) == (4, :winter, 2, :dig_by_water)
+  expect hunger(:lean, works) == (5, :summer, 5, :dig_by_water)
 }
 
 expect in_words([:spring]) == "spring"

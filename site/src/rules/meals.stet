@@ -1,5 +1,6 @@
 // What becomes of the large eels once they're caught. It changes nothing about their journeys.
 import ./calendar { Period, season_ticks }
+import ./carrying
 import ./eel
 import ./grid { Cell, cell_count }
 import ./journey { Journey }
@@ -22,13 +23,15 @@ pub type Meals { pub readonly ponds: List<Pond>, pub readonly eaten: Int, pub re
   claim @eaten == 6 or (@shared == 0 and every one in @ponds { one.eels == 0 })
 
 pub fn Meals.died(self) -> Int {
-  claim result == @ponds.sum(one => if one.condition == :dry { Int(one.leftover) } else { 0 })
+  claim result
+    == @ponds.sum(one => if one.condition == :dry { one.leftover - one.carried_out } else { 0 })
 
   @ponds.sum(one => Int(one.died()))
 }
 
 pub fn Meals.washed_out(self) -> Int {
-  claim result == @ponds.sum(one => if one.condition == :flooded { Int(one.leftover) } else { 0 })
+  claim result
+    == @ponds.sum(one => if one.condition == :flooded { one.leftover - one.carried_out } else { 0 })
 
   @ponds.sum(one => Int(one.washed_out()))
 }
@@ -104,7 +107,9 @@ fn pass_season(before: [Pond], water: Water, caught: [Int]) -> Meals {
   claim result.eaten + result.shared + result.died() + result.washed_out() + result.in_ponds()
     == held(before) + caught.sum()
 
-  serve(before.map(one => Pond(one.cell, water, one.eels)), caught)
+  var ponds = before.map(one => Pond(one.cell, water, one.eels))
+  carrying.carry(edit ponds)
+  serve(ponds, caught)
 }
 
 // There's a number of eels for each cell.
@@ -135,6 +140,8 @@ spec fn differ_only_in_eels(before: [Pond], after: [Pond]) -> Bool {
     one.cell == before[i].cell
       and one.condition == before[i].condition
       and one.leftover == before[i].leftover
+      and one.carried_in == before[i].carried_in
+      and one.carried_out == before[i].carried_out
   }
 }
 

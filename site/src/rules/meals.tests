@@ -57,7 +57,15 @@ test "the first basket in reading order gets the room in a pond that two of them
   expect (meals.eaten, meals.shared) == (6, 0) and meals.ponds.map(one => Int(one.eels)) == [4, 10]
 }
 
-data PlainSeason { held: List<Int>, eaten: Int, shared: Int, died: Int, washed_out: Int }
+data PlainSeason {
+  carried_out: List<Int>,
+  at_start: List<Int>,
+  held: List<Int>,
+  eaten: Int,
+  shared: Int,
+  died: Int,
+  washed_out: Int,
+}
 
 // The README's rules for ponds and meals, followed word by word and an eel at a time.
 fn plain_seasons(world: World, journeys: [Journey]) -> List<PlainSeason> {
@@ -66,17 +74,26 @@ fn plain_seasons(world: World, journeys: [Journey]) -> List<PlainSeason> {
   var held = List.filled(cell_count, 0), seasons = List<PlainSeason>()
   for start in 0..world.end() by 48 {
     water = world.water(start)
-    var sound = List<Cell>(), died = 0, washed_out = 0
-    for cell in ponds {
-      if water.is_wet(cell) {
-        washed_out += replace(edit held[cell], 0)
-      } else if cells.any(other => grid.are_touching(cell, other) and water.is_wet(other)) {
-        sound.push(cell)
-      } else {
-        died += replace(edit held[cell], 0)
+    sound = ponds.filter(cell => {
+      not water.is_wet(cell)
+        and cells.any(other => grid.are_touching(cell, other) and water.is_wet(other))
+    })
+
+    var carried_out = List.filled(cell_count, 0), died = 0, washed_out = 0
+    for cell in ponds.filter(cell => not sound.has(cell)) {
+      for _ in 0..replace(edit held[cell], 0) {
+        match sound.first_where(other => held[other] < 10) {
+          some(other) => {
+            held[other] += 1
+            carried_out[cell] += 1
+          }
+          none if water.is_wet(cell) => washed_out += 1
+          none => died += 1
+        }
       }
     }
 
+    at_start = ponds.map(cell => held[cell])
     var eaten = 0, shared = 0
     large_catch = journeys.filter(one => {
       one.girth >= 5 and one.fate() == :caught and start <= one.end() - 1 < start + 48
@@ -96,6 +113,8 @@ fn plain_seasons(world: World, journeys: [Journey]) -> List<PlainSeason> {
     }
 
     seasons.push(PlainSeason {
+      carried_out: ponds.map(cell => carried_out[cell]),
+      at_start,
       held: ponds.map(cell => held[cell]),
       eaten,
       shared,
@@ -133,6 +152,8 @@ test "the meals and the ponds agree with a plain reading of the rules" (
   world = World(samples.scattered(changes + others), [Weather.wet, :stormy] + later_years)
   journeys = migration.journeys(world)
   found = by_season(world, journeys).map(one => PlainSeason {
+    carried_out: one.ponds.map(held => Int(held.carried_out)),
+    at_start: one.ponds.map(held => Int(held.kept())),
     held: one.ponds.map(held => Int(held.eels)),
     eaten: one.eaten,
     shared: one.shared,

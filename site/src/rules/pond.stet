@@ -21,11 +21,23 @@ pub fn condition(water: Water, cell: Cell) -> Condition {
   if grid.neighbors(cell).any(other => water.is_wet(other)) { :sound } else { :dry }
 }
 
-// A pond in one season. It had `leftover` eels when the last season ended, and now has `eels`.
-pub data Pond { cell: Cell, condition: Condition, leftover: Stock, eels: Stock }
-  where condition == :sound or eels == 0
+// A pond in one season. It had `leftover` eels when the last season ended, some may have been
+// carried in or out as this one began, and it now has `eels`.
+pub data Pond {
+  cell: Cell,
+  condition: Condition,
+  leftover: Stock,
+  carried_in: Stock = 0,
+  carried_out: Stock = 0,
+  eels: Stock,
+}
+  where if condition == :sound {
+    carried_out == 0 and leftover + carried_in <= capacity
+  } else {
+    eels == 0 and carried_in == 0 and carried_out <= leftover
+  }
 
-// The pond just after a season has begun with this water.
+// The pond just after a season has begun with this water, and before any eel is carried.
 pub fn Pond.new(cell: Cell, water: Water, leftover: Stock) -> Pond {
   claim result.cell == cell and result.leftover == leftover
   claim result.condition == condition(water, cell) and result.eels == result.kept()
@@ -37,14 +49,14 @@ pub fn Pond.new(cell: Cell, water: Water, leftover: Stock) -> Pond {
 }
 
 pub fn Pond.died(self) -> Stock {
-  if @condition == :dry { @leftover } else { 0 }
+  if @condition == :dry { @leftover - @carried_out } else { 0 }
 }
 
 pub fn Pond.washed_out(self) -> Stock {
-  if @condition == :flooded { @leftover } else { 0 }
+  if @condition == :flooded { @leftover - @carried_out } else { 0 }
 }
 
 // The eels that it has from the season's start, until the catch and the meals at its end.
 pub fn Pond.kept(self) -> Stock {
-  if @condition == :sound { @leftover } else { 0 }
+  if @condition == :sound { @leftover + @carried_in } else { 0 }
 }

@@ -34,6 +34,14 @@ pub const lower_cut: List<(Int, Int, Change)> = [
   (9, 7, :cut(0)), (10, 7, :cut(0)), (11, 7, :cut(0)), (10, 7, :set_basket(5)),
 ]
 
+// A deep basket and one in the creek, with ponds at these places.
+pub fn two_baskets(ponds: [(Int, Int)]) -> List<(Int, Int, Change)> {
+  var works = lower_cut + [(3, 3, :set_basket(5))]
+  for (column, row) in ponds { works.push((column, row, :dig_pond)) }
+
+  works
+}
+
 // Its channel dries up in a drought, and so does a pond that has no other water.
 pub const shallow_cut: List<(Int, Int, Change)> = [
   (5, 5, :cut(1)), (6, 5, :cut(1)), (7, 5, :cut(1)), (6, 5, :set_basket(5)),
