@@ -124,3 +124,24 @@ test "in any window, a pond's longest descriptions don't move the controls" {
     }
   }
 }
+
+// Carrying lets a pond that touches no basket lose eels too, so this has the warning and more
+// counts.
+test "in any window, the description of a pond that eels were carried through moves no control" {
+  set_time_limit(120s)
+  tab = open_game()
+  player.load_works(tab, samples.two_baskets([(2, 2), (4, 4), (10, 8)]))
+  tab.click("8. The lean years")
+  player.run_to_end(tab)
+  tab.click("Winter, year 4")
+  tab.click("Since the start")
+  for width in [320, 360, 390, 720, 970, 1280] {
+    tab.hover(css("h1"))
+    tab.resize(width, 1000)
+    controls = tab.bounding_box(css(".map-bar"))
+    player.point(tab, 2, 2)
+    expect player.inspected(tab)
+      == "Grassy flat with a pond. Flooded, with 0 eels. It touches no basket! 5 carried out, 11 washed out, 1 swept past."
+    expect tab.bounding_box(css(".map-bar")) == controls
+  }
+}

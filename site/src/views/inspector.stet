@@ -39,6 +39,7 @@ fn pond_details(pond: PondMark) -> Text {
   state = "{pond.condition.label}, with {Int(pond.eels).with_noun("eel", "eels")}.{warning}"
   marks = playback.pins else return "{state} {price(pond.cell)}"
   counts = [
+    (pond.carried_out, "carried out"),
     (pond.died, "died"),
     (pond.washed_out, "washed out"),
     (marks.stranded[pond.cell], "stranded"),

@@ -33,5 +33,6 @@ figcaption :global(.inspector) { margin: 0; font-size: 0.82rem; line-height: 1re
   /* The viewport would cut off a focus ring that lay outside the canvas. */
   canvas:focus-visible { outline-offset: -3px; }
 
-  figcaption { display: grid; gap: 0.2rem; align-content: start; min-height: 4.2rem; padding-top: 0.4rem; }
+  /* Here a pond's description can take a third line. */
+  figcaption { display: grid; gap: 0.2rem; align-content: start; min-height: 4.8rem; padding-top: 0.4rem; }
 }
