@@ -38,6 +38,7 @@ test "the first screen credits the Gunditjmara, and the dialogs open and close" 
   tab.click("How it works")
   expect tab.has_text(css("dialog"), "Eels follow the current.")
   expect tab.has_text(css("dialog"), "A pond is sound while there's water beside it")
+  expect tab.has_text(css("dialog"), "people carry its eels to the first sound pond with room")
   tab.click("Back to the wetland")
   expect tab.count(css("dialog")) == 0
 }

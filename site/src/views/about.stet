@@ -64,8 +64,10 @@ view Rules() {
     </li>
     <li>
       <b>"A pond is sound while there's water beside it, but not over it. "</b>
-      "If a season begins with it dry, its eels die, and count as waste. If it's flooded, they're "
-      "washed out. A pond changes nothing about where water or eels go."
+      "If a season begins with it dry or flooded, people carry its eels to the first sound pond with "
+      "room, reading the map like a page, however far away that is. Any left in a dry pond die, and "
+      "count as waste, and any left in a flooded one are washed out. A pond changes nothing about "
+      "where water flows or eels swim."
     </li>
   </ul>
   <p>

@@ -105,7 +105,7 @@ view DamSettings() {
 
 view PondSettings() {
   <p class="lesson">
-    "A pond keeps large eels from a basket that it touches. They die if there's no water beside it, and are washed out if water covers it."
+    "A pond keeps large eels from a basket that it touches. They die if there's no water beside it, and are washed out if water covers it, unless a sound pond has room for them."
   </p>
   <p>
     "Click marsh or flats ({pond_cost(:flat)} days), or a rise ({pond_cost(:rise)} days). Then see your plan in each water."
