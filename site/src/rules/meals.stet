@@ -21,6 +21,11 @@ pub type Meals { pub readonly ponds: List<Pond>, pub readonly eaten: Int, pub re
   }
   // Nobody goes hungry in a season that shares an eel, or ends with one stored.
   claim @eaten == 6 or (@shared == 0 and every one in @ponds { one.eels == 0 })
+  claim carrying.drops_none(@ponds) and carrying.goes_in_order(@ponds)
+  // The harm: no eel dies or is washed out while a sound pond has room for it.
+  claim carrying.saves_all_that_fit(@ponds)
+  // With fewer than two ponds, no eel is ever carried.
+  claim @ponds.size >= 2 or every one in @ponds { one.carried_in == 0 and one.carried_out == 0 }
 
 pub fn Meals.died(self) -> Int {
   claim result
@@ -109,7 +114,23 @@ fn pass_season(before: [Pond], water: Water, caught: [Int]) -> Meals {
 
   var ponds = before.map(one => Pond(one.cell, water, one.eels))
   carrying.carry(edit ponds)
-  serve(ponds, caught)
+  spec at_start = ponds
+  meals = serve(ponds, caught)
+  proof leftovers_add_up(meals.ponds)
+  prove meals.ponds.sum(one => Int(one.leftover)) == held(before)
+  prove meals.ponds.sum(one => Int(one.kept())) == held(at_start)
+  meals
+}
+
+// What the ponds were left with is still in them, dead or washed out, or has changed ponds.
+proof fn leftovers_add_up(ponds: [Pond]) {
+  claim ponds.sum(one => Int(one.leftover)) + ponds.sum(one => Int(one.carried_in))
+    == ponds.sum(one => Int(one.kept()))
+      + ponds.sum(one => Int(one.died()))
+      + ponds.sum(one => Int(one.washed_out()))
+      + ponds.sum(one => Int(one.carried_out))
+
+  if ponds.size > 0 { leftovers_add_up(ponds[1..]) }
 }
 
 // There's a number of eels for each cell.
@@ -152,6 +173,8 @@ spec fn has_room(one: Pond, basket: Cell) -> Bool {
 // Ends a season.
 fn serve(take ponds: List<Pond>, caught: [Int]) -> Meals {
   require caught.size == cell_count and caught.all(count => count >= 0)
+  proved require carrying.drops_none(ponds) and carrying.goes_in_order(ponds)
+  proved require carrying.saves_all_that_fit(ponds)
   claim differ_only_in_eels(old ponds, result.ponds)
   claim result.eaten + result.shared + result.in_ponds() == held(old ponds) + caught.sum()
 

@@ -13,8 +13,7 @@ pub data PondMark {
   carried_out: Int = 0,
   died: Int = 0,
   washed_out: Int = 0,
-}
-  where condition == :sound or eels == 0
+} where condition == :sound or eels == 0
 
 // Ponds start empty.
 pub fn planned(plan: Plan, water: Water) -> List<PondMark> {
