@@ -95,7 +95,6 @@ fn carry_out(edit ponds: List<Pond>, eels: Int) {
 
   var left = eels
   for at, edit one in ponds {
-    invariant left == max(eels - in_danger((old ponds)[..at]), 0)
     invariant ponds.sum(other => Int(other.carried_out)) + left == eels
     invariant left == 0 or every earlier in 0..at { not has_lost_eels(ponds[earlier]) }
 
