@@ -91,7 +91,8 @@ These hold for any plan and any weather, whenever the code returns. It isn't pro
 - **Baskets** (eel, journey). An eel is only caught at a basket whose gaps are narrower than it is. Such a basket always holds it, unless a flood is going over.
 - **Counting** (tally). At any moment, each eel that has entered is under exactly one of the four headings. Each figure for a period counts just the eels whose own moves put them there, as large from 5 cm and small below that. None is lost or counted again where two periods meet.
 - **Breeding** (migration). 150 eels enter in the first year, and after any year in which 30 or more large ones reached the sea. In any other year, from 75 to 149 do.
-- **Ponds and meals** (pond, meals). In every run, at each season's end, the large eels caught so far add up to those eaten, shared, dead, washed out and in ponds. No pond holds more than 10, or any eel while it's dry or flooded. People eat at most 6 in a season, and exactly 6 if it shares an eel or ends with one stored. Ponds start empty. Each is sound, dry or flooded as its season's water makes it, and all that it was left with dies if it's dry, or is washed out if it's flooded.
+- **Ponds and meals** (pond, meals). In every run, at each season's end, the large eels caught so far add up to those eaten, shared, dead, washed out and in ponds. No pond holds more than 10, or any eel while it's dry or flooded. People eat at most 6 in a season, and exactly 6 if it shares an eel or ends with one stored. Ponds start empty. Each is sound, dry or flooded as its season's water makes it, and what it was left with, less any that are carried out, dies if it's dry, or is washed out if it's flooded.
+- **Carrying** (carrying, meals). In every season, as many eels are carried into sound ponds as out of dry and flooded ones. None dies or is washed out while a sound pond has room for it. A pond is only given eels once the sound ones before it are full, and only gives any once the dry and flooded ones before it have given all of theirs. With fewer than two ponds, none is ever carried.
 - **Filling and emptying** (meals). Storing a basket's catch fills just the sound ponds that touch it, each before the next, and leaves eels over only if those are full. Taking eels out empties each pond before the next. That a season takes these steps in the right order, a basket at a time, is only tested.
 - **The table and the verdict** (outcome, challenge, food). A run has the plan and the challenge that it was given. Each year's figures are the count of that year's journeys, and the sum of its seasons' meals. It wins exactly when those eels and meals meet all of the challenge's goals in every year, with deaths in ponds counted as waste. Otherwise it names the first goal missed in the first year that missed one, and for meals, that year's first hungry season. Putting these on the page is only tested.
 - **The map** (marks). A cell's caught and stranded marks count just the eels that ended that way in that cell and period, and they add up to the period's counts. No eel is marked as swept past if it would slip through every basket. A cell's swept mark counts all the others that a flood was found to have taken there in that period. Finding those, and painting the marks, are only tested.
@@ -105,9 +106,9 @@ These hold for any plan and any weather, whenever the code returns. It isn't pro
 - That the generator is fair, so that eels really do divide as the water does, and linger for three ticks in four among reeds.
 - The eels' sizes, each season's share of them, and just how many come after a lack of breeders.
 - Which changes each kind of place allows, apart from ponds, and how many days each takes.
-- That ponds change no water, journey or swept mark. Drawn plans are compared with and without their ponds.
-- The order of a season's steps. Meals and ponds are compared with a plain reading of the rules, an eel at a time, on drawn plans.
-- What the map shows of each pond, and the pins for what it lost (pond_marks).
+- That ponds change no water, journey or swept mark. Drawn plans are compared with and without their ponds, and so are the journeys and counts of two runs in which eels are carried.
+- The order of a season's steps. Carrying, meals and ponds are compared with a plain reading of the rules, an eel at a time, on drawn plans.
+- What the map shows of each pond, the pins for what it lost, and how many its description says were carried out (pond_marks).
 - Which eels a flood took past the baskets, and where and when. That's compared with a plain reading of the rule, on drawn plans.
 - Which of the other advice is given, and how any advice is put into words.
 - That each challenge can be won.
