@@ -83,21 +83,37 @@ These were decided here.
 
 ## What's proved
 
-These hold for any plan and any weather, whenever the code returns. It isn't proved that it never panics. The wetland's heights, each year's weather and each challenge's targets are taken as their tables give them. The files are in site/src/rules.
+The names in brackets are files in site/src/rules. The rules below hold for any plan and any weather, with three limits.
 
-- **Water** (water, world, calendar). At each tick, the water is that of the player's plan at that season's level. It stands at that level over all the lower ground that it can reach from the lake or the sea, and nowhere else. Currents only run between wet cells that touch. Which way they run, and how strongly, is only tested.
-- **Moving** (eel, journey, migration). In each tick, every eel follows a current to a wet cell that touches its own. It can only stay put in still water, among reeds, or in a dry cell. It's stranded exactly when its cell is dry, and escapes exactly when it gets to the sea.
-- **Choosing** (eel, journey). An eel that moves draws a new ticket, and follows the current that has it. Each current out of its cell has as many tickets as it has strength. Reeds hold an eel on three of a roll's four numbers. That the generator's numbers are fair is only tested.
+- They're about what the game works out. Showing it on the page is only tested.
+- It isn't proved that the game never stops with an error.
+- The wetland's heights, each year's weather and each challenge's targets are taken as given.
+
+### Water and eels
+
+- **Water** (water, world, calendar). In each season, water stands at that season's level over all the lower ground that it can reach from the lake or the sea, and nowhere else. Currents only run between wet cells that touch. Where they do run, and how strongly, is only tested, and the rules below take that as given.
+- **Moving** (eel, journey, migration). At each step, an eel follows a current to a wet cell that touches its own. It can only stay put in still water, among reeds, or in a dry cell. It's stranded exactly when its cell is dry, and escapes exactly when it gets to the sea.
+- **Choosing** (eel, journey). Each move is a new raffle, in which a current twice as strong has twice the tickets. Among reeds, an eel first rolls a four-sided die, and stays put on three of its sides. That the raffle and the die are fair is only tested.
 - **Baskets** (eel, journey). An eel is only caught at a basket whose gaps are narrower than it is. Such a basket always holds it, unless a flood is going over.
-- **Counting** (tally). At any moment, each eel that has entered is under exactly one of the four headings. Each figure for a period counts just the eels whose own moves put them there, as large from 5 cm and small below that. None is lost or counted again where two periods meet.
+- **Counting** (tally). At any moment, each eel that has entered is counted exactly once, as caught, escaped, stranded or still swimming, according to what happened to it. It's counted as large from 5 cm. None is lost or counted again where two seasons or years meet.
 - **Breeding** (migration). 150 eels enter in the first year, and after any year in which 30 or more large ones reached the sea. In any other year, from 75 to 149 do.
-- **Ponds and meals** (pond, meals). In every run, at each season's end, the large eels caught so far add up to those eaten, shared, dead, washed out and in ponds. No pond holds more than 10, or any eel while it's dry or flooded. People eat at most 6 in a season, and exactly 6 if it shares an eel or ends with one stored. Ponds start empty. Each is sound, dry or flooded as its season's water makes it, and what it was left with, less any that are carried out, dies if it's dry, or is washed out if it's flooded.
-- **Carrying** (carrying, meals). In every season, as many eels are carried into sound ponds as out of dry and flooded ones. None dies or is washed out while a sound pond has room for it. A pond is only given eels once the sound ones before it are full, and only gives any once the dry and flooded ones before it have given all of theirs. With fewer than two ponds, none is ever carried.
-- **Filling and emptying** (meals). Storing a basket's catch fills just the sound ponds that touch it, each before the next, and leaves eels over only if those are full. Taking eels out empties each pond before the next. That a season takes these steps in the right order, a basket at a time, is only tested.
-- **The table and the verdict** (outcome, challenge, food). A run has the plan and the challenge that it was given. Each year's figures are the count of that year's journeys, and the sum of its seasons' meals. It wins exactly when those eels and meals meet all of the challenge's goals in every year, with deaths in ponds counted as waste. Otherwise it names the first goal missed in the first year that missed one, and for meals, that year's first hungry season. Putting these on the page is only tested.
-- **The map** (marks). A cell's caught and stranded marks count just the eels that ended that way in that cell and period, and they add up to the period's counts. No eel is marked as swept past if it would slip through every basket. A cell's swept mark counts all the others that a flood was found to have taken there in that period. Finding those, and painting the marks, are only tested.
-- **Building** (site, plan). The days spent and the days left always add up to 40, and neither is negative. A change that its place allows is built exactly when there are days for it, and touches no other cell. One that's refused changes nothing. A place allows a pond exactly when it's marsh, flats or a stony rise with nothing built on it, and then allows nothing but removal. What each work costs is only tested.
-- **Advice** (advice). The advice that dams stopped the water is chosen exactly when the catch was short, the plan has a basket, and no water is running as that year ends. Its seasons are exactly those of that year in which none ran. Otherwise a short catch is blamed on stranding or on the current exactly when a basket was working in the autumn's current. It's stranding if that year's stranded lost catches would have made up the catch, so you're never told then that eels follow the current. How much current a basket has is only tested. A hungry season gets the first of its four pieces of advice that applies by its end. Waste is blamed on ponds exactly when that year's deaths in them outnumber both its stranded eels and its small catch.
+
+### Keeping and eating the catch
+
+- **No eel goes missing** (meals). At each season's end, the large eels caught so far add up to those eaten, shared, dead, washed out and in ponds.
+- **Meals** (meals). People eat at most 6 in a season. They never eat fewer in one that shares an eel, or ends with one stored.
+- **Ponds** (pond, meals). Ponds start empty, and each season's water makes them sound, dry or flooded. None holds more than 10, or any eel while it's dry or flooded. Eels that aren't carried out of a dry pond die, and those left in a flooded one are washed out.
+- **Carrying** (carrying, meals). As many eels are carried into sound ponds as out of dry and flooded ones. None dies or is washed out unless the sound ponds are all full, or there are none. Ponds give and take in reading order, and each is emptied or filled before the next. With fewer than two ponds, no eel is carried.
+- **Storing and taking out** (meals). When a basket's catch is stored, it fills just the sound ponds that touch it, one after another, and eels are only left over if those are full. When eels are taken out, each pond is emptied before the next. It's only tested that a season really does store each basket's catch, and takes its steps in the right order. So how many eels a pond ends a season with is only tested.
+
+### Results, building and advice
+
+- **The table and the verdict** (outcome, challenge, food). Each year's figures are the true count of its eels and meals, for the plan and the challenge that were run. You win exactly when every year meets every goal, with deaths in ponds counted as waste. Otherwise the verdict names the first year that missed a goal, and the first goal that it missed. For meals, it names that year's first hungry season.
+- **The map's numbers** (marks). A cell's caught and stranded numbers count just the eels that ended that way there, in the period shown, and they add up to that period's totals. No eel is marked as swept past if it would slip through every basket. Any other eel that a flood is found to have swept past is counted at that place and time. Finding those eels is only tested.
+- **Building** (site, plan). The days spent and the days left always add up to 40, and neither is negative. A change that its place allows is built exactly when there are days for it, and touches no other cell. One that's refused changes nothing. Ponds are allowed on just the marsh, flats and stony rises that have nothing built on them, and nothing can be built on a pond. Where other works are allowed, and what any work costs, is only tested.
+- **Advice on dams** (advice). You're told that dams stopped the water exactly when the catch was short, the plan has a basket, and no water is running as that year ends. The seasons that it names are just those of that year in which none ran.
+- **Advice on other short catches** (advice). They're blamed on stranding or on the current exactly when a basket was working in autumn. Stranding gets the blame if that year's stranded lost catches would have made up the catch, and the current otherwise. Here a basket is working if no flood is going over it, and its tag shows at least 1% of the current. One that shows 0% counts as having none, though it may catch an eel.
+- **Advice on ponds** (advice). A hungry season gets the first of its four pieces of advice that applies by its end. Waste is blamed on ponds exactly when more eels died in them that year than were stranded, and more than were caught small.
 
 ## What's only tested
 
@@ -107,7 +123,7 @@ These hold for any plan and any weather, whenever the code returns. It isn't pro
 - The eels' sizes, each season's share of them, and just how many come after a lack of breeders.
 - Which changes each kind of place allows, apart from ponds, and how many days each takes.
 - That ponds change no water, journey or swept mark. Drawn plans are compared with and without their ponds, and so are the journeys and counts of two runs in which eels are carried.
-- The order of a season's steps. Carrying, meals and ponds are compared with a plain reading of the rules, an eel at a time, on drawn plans.
+- That each season stores its catch, and takes its steps in order. Carrying, meals and ponds are compared with a plain reading of the rules, an eel at a time, on drawn plans.
 - What the map shows of each pond, the pins for what it lost, and how many its description says were carried out (pond_marks).
 - Which eels a flood took past the baskets, and where and when. That's compared with a plain reading of the rule, on drawn plans.
 - Which of the other advice is given, and how any advice is put into words.
