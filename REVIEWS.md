@@ -1,5 +1,32 @@
 # Reviews
 
+## 2027-01-08, of 3998a5b
+
+This looked where the review below didn't, mostly at how the page meets the browser and the pointer. It found two small bugs, and neither changes a count or a win. The code is the same as in that review, so its bugs and questions are still open. Places are (column, row), counted from 0 at the top left.
+
+### Bugs
+
+1. **After the browser's graphics restart, the map is ruined and clicks build in the wrong place.**
+   - Input: open the page in Chromium with an accelerated canvas, and restart its GPU process, as a graphics driver's reset would. Here that was DevTools' `Browser.crashGpuProcess`, with the flags `--enable-gpu --use-angle=swiftshader --enable-unsafe-swiftshader --ignore-gpu-blocklist --enable-gpu-rasterization`. The page keeps running. Pick "High water" and the Dam tool, and click the creek where (9, 3) is drawn.
+   - Right answer: the map as it was, and a dam at (9, 3). The browser gave the canvas back, and a click has to build on the cell that it points at.
+   - What it did: the land, the water and the works vanished, leaving smears of ripples and eels on black. With another water level the map came back at two thirds of its size, and the click built and saved a dam at (6, 2). It stayed shrunken in another challenge and during a run. A reload mends it, but the page doesn't say so.
+2. **In a narrow window, one click with Remove takes out two works.**
+   - Input: "The first basket", with a mouse, in a window 390 pixels wide and 900 tall that's scrolled to the top. Build a basket at (3, 3) and a pond at (3, 2). With Remove, press on the middle of the pond, let the mouse slip one pixel to the right, and let go.
+   - Right answer: only the pond goes, leaving 36 work days, since the player only clicked the pond.
+   - What it did: the map jumped up 18 pixels during the press. The basket went too, and the empty plan was saved. Undo brings both back. It happened at widths of 320, 360 and 390, but not at 400 or more, and not with a finger.
+
+### For the owner to decide
+
+- **Should a pinch on a tablet build?** At 820 pixels wide, with the Channel tool, an upright pinch on (6, 7) didn't zoom. It cut and saved four cells of channel, for 12 days. That follows README.md, where a drag belongs to the pointer that began it, but at a phone's width the same pinch zooms and builds nothing.
+- **Should "Remove everything" ask first, or say what it did?** It often appears just where the right end of "Change the plan" or "Next challenge" was. A true double click is ignored, but two separate presses empty the plan and save it. To see that, win "The first basket" with a 4 cm basket at (3, 3) in an 820 by 1100 window, and tap the right end of "Next challenge" twice, half a second apart. Undo brings the plan back, but Undo doesn't outlast a reload.
+
+### What was tried
+
+- **The rules,** on 4,000 drawn plans across the eight challenges. The proved rules about water, moving, breeding and refused changes were checked again, and held. Every plan came back from its blueprint unchanged, and no advice on dams, gaps, stranding, drought or breeders contradicted its run.
+- **The ticket's cases 1, 2, 4 and 6,** by their ponds' numbers, totals and advice. The first challenge's hint also wins at all 19 cells of the creek.
+- **The built page,** in Chromium only: blocked storage, wins in two tabs, a frozen tab, Redo after a refused click, Ctrl+Z with Caps Lock and a Russian keyboard, the arrow keys with the mouse resting on the map, a right click during a drag, sorting the table, and forced colors. With every route dammed and about 260 eels waiting, it kept to about 60 frames a second.
+- **Not tried:** other browsers, a screen reader, and a real GPU or touch screen. Touches were emulated.
+
 ## 2027-01-08, of 3612365
 
 Three small bugs. None changes a count or a win, or loses work. Places are (column, row), counted from 0 at the top left.
