@@ -1,3 +1,4 @@
+import widgets/dialog
 import widgets/shortcuts { Command }
 import widgets/tabs
 import widgets/toasts
@@ -19,6 +20,9 @@ import ./views/timeline { Timeline }
 import ./views/tools { Tools }
 
 with Lettering = CanvasLettering {}
+
+// No control or key removes all of the works unless the player has said yes.
+claim before workshop.clear_all() { dialog.confirm returned true }
 
 type Shortcut = undo | redo | cancel
 
