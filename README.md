@@ -39,6 +39,7 @@ These were decided here.
 - 150 eels enter in a year. If fewer than 30 large ones reach the sea, fewer enter in the next, down to half.
 - There are 40 work days, and removing something gives its days back.
 - A shallow channel replaces a deep one that it's dragged across, as a low dam replaces a taller one. Undo brings it back.
+- "Remove everything" asks first, and removes nothing without a yes. The question opens on "Keep my works", which Escape chooses too. Undo brings back a plan that was removed.
 - The same works always get the same result.
 - A drag belongs to the pointer that began it. Other presses, Enter and Space are ignored until it ends.
 - Works are saved in the browser's local storage, so a browser's crash may lose the last minute's work.
@@ -111,6 +112,7 @@ The names in brackets are files in site/src/rules. The rules below hold for any 
 - **The table and the verdict** (outcome, challenge, food). Each year's figures are the true count of its eels and meals, for the plan and the challenge that were run. You win exactly when every year meets every goal, with deaths in ponds counted as waste. Otherwise the verdict names the first year that missed a goal, and the first goal that it missed. For meals, it names that year's first hungry season.
 - **The map's numbers** (marks). A cell's caught and stranded numbers count just the eels that ended that way there, in the period shown, and they add up to that period's totals. No eel is marked as swept past if it would slip through every basket. Any other eel that a flood is found to have swept past is counted at that place and time. Finding those eels is only tested.
 - **Building** (site, plan). The days spent and the days left always add up to 40, and neither is negative. A change that its place allows is built exactly when there are days for it, and touches no other cell. One that's refused changes nothing. Ponds are allowed on just the marsh, flats and stony rises that have nothing built on them, and nothing can be built on a pond. Where other works are allowed, and what any work costs, is only tested.
+- **Removing everything** (site/src/app.stet). No control or key can use it unless the player has said yes to a question. What the question says, and that each use asks again, is only tested.
 - **Advice on dams** (advice). You're told that dams stopped the water exactly when the catch was short, the plan has a basket, and no water is running as that year ends. The seasons that it names are just those of that year in which none ran.
 - **Advice on other short catches** (advice). They're blamed on stranding or on the current exactly when a basket was working in autumn. Stranding gets the blame if that year's stranded lost catches would have made up the catch, and the current otherwise. Here a basket is working if no flood is going over it, and its tag shows at least 1% of the current. One that shows 0% counts as having none, though it may catch an eel.
 - **Advice on ponds** (advice). A hungry season gets the first of its four pieces of advice that applies by its end. Waste is blamed on ponds exactly when more eels died in them that year than were stranded, and more than were caught small.

@@ -44,6 +44,9 @@ aside { grid-row: span 2; display: grid; gap: 0.75rem; padding: 1rem; border-rad
 .playback { display: flex; gap: 0.35rem; }
 .playback button:first-child { min-width: 5.2rem; }
 
+/* On a phone this keeps the yes out from under a second tap on "Remove everything". */
+.confirm-buttons { justify-content: start; padding-inline-end: 1.5rem; }
+
 /* In one column, the challenge goes above the map and the tools just under it. */
 @media (width < 60rem) {
   .game { padding-inline: 0.75rem; }

@@ -114,6 +114,7 @@ test "a drag sets one basket, and Remove takes it out before its channel" {
   click_cell(tab, 6, 5)
   expect days_left(tab) == 31
   tab.click("Remove everything")
+  tab.click("Remove them all")
   expect days_left(tab) == 40
   tab.click("Undo")
   expect days_left(tab) == 31

@@ -66,3 +66,22 @@ test "Remove everything waits for a yes, and Undo brings back what it removed" {
   tab.click("Undo")
   expect days_left(tab) == 36
 }
+
+// The page may be scrolled to any height, so the two buttons have to be apart from side to side.
+test "on a phone, the yes doesn't open under the finger that asked" {
+  set_time_limit(120s)
+  tab = test_tabs.open_blank_tab()
+  tab.add_touch_screen()
+  tab.set_frame_rate(4)
+  tab.visit("/")
+  player.click_cell(tab, 3, 3)
+  for width in [320, 390, 480] {
+    tab.resize(width, 800)
+    bin = tab.bounding_box("Remove everything")
+    tab.click("Remove everything")
+    wait(500ms)
+    yes = tab.bounding_box("Remove them all")
+    expect yes.x + yes.width < bin.x
+    tab.press("escape")
+  }
+}

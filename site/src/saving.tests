@@ -82,7 +82,9 @@ test "nothing that a tab does on waking loses the works that it slept through" {
       :use_keys => for key in ["right", "enter"] { tab.press_in(css("canvas"), key) }
       :undo => tab.press("ctrl+z")
       :redo => tab.click("Redo")
-      :clear_and_undo => for button in ["Remove everything", "Undo"] { tab.click(button) }
+      :clear_and_undo => {
+        for button in ["Remove everything", "Remove them all", "Undo"] { tab.click(button) }
+      }
     }
 
     tab.reload()

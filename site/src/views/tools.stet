@@ -1,5 +1,6 @@
 // The tools, their settings, and the work days that are left.
 import icons { Icon }
+import widgets/dialog
 import ../rules/eel
 import ../rules/plan { work_days }
 import ../rules/site { basket_cost, pond_cost }
@@ -112,6 +113,19 @@ view PondSettings() {
   </p>
 }
 
+action ask_to_clear() {
+  skip if running
+
+  is_sure = await dialog.confirm(
+    "Remove everything?",
+    detail: "All of your works will go. Undo can bring them back, until you leave or reload the page.",
+    accept: "Remove them all",
+    decline: "Keep my works",
+    is_destructive: true,
+  )
+  if is_sure { workshop.clear_all() }
+}
+
 view Budget() {
   live left = workshop.plan.days_left()
 
@@ -143,7 +157,7 @@ view Budget() {
       aria-label="Remove everything"
       data-tip="Remove everything"
       disabled={@left == work_days}
-      on.click={workshop.clear_all()}
+      on.click={ask_to_clear()}
     >
       <Icon name={icons.trash_2}/>
     </button>
