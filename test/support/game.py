@@ -11,6 +11,13 @@ import tempfile
 import threading
 import time
 
+# Frames are slow to draw without a real GPU, so tests have few of them.
+FEW_FRAMES = """{
+  const request = requestAnimationFrame
+  requestAnimationFrame = callback => setTimeout(() => request(callback), 200)
+  cancelAnimationFrame = clearTimeout
+}"""
+
 
 class QuietHandler(http.server.SimpleHTTPRequestHandler):
     def log_message(self, *_):
@@ -38,6 +45,8 @@ def open_game(width, height, flags=(), is_touched=False):
             game = Game(browser)
             game.resize(width, height, is_touched)
             game.send("Emulation.setTouchEmulationEnabled", enabled=is_touched, maxTouchPoints=5)
+            game.send("Page.enable")
+            game.send("Page.addScriptToEvaluateOnNewDocument", source=FEW_FRAMES)
             game.send("Page.navigate", url=f"http://127.0.0.1:{server.server_port}/")
             game.wait_until("the page opens", lambda: game.text(".budget span"))
             yield game
@@ -101,8 +110,9 @@ class Game:
         return (f"[...document.querySelectorAll('button')]"
                 f".find(one => (one.ariaLabel ?? one.textContent.trim()) == {json.dumps(label)})")
 
-    def press(self, label):
-        self.evaluate(f"{self.button(label)}.click()")
+    def press(self, *labels):
+        for label in labels:
+            self.evaluate(f"{self.button(label)}.click()")
 
     def is_disabled(self, label):
         return self.evaluate(f"{self.button(label)}.disabled")
