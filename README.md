@@ -6,6 +6,7 @@ It's inspired by the eel channels of the Gunditjmara people at Budj Bim, in Aust
 
     stet run --watch    # serves the page
     stet test           # some tests need Chromium
+    stet test --scripts # those in test/ need Python 3 too
     stet prove
 
 It's written in Stet, whose pages are experimental. This one has only been tried in Chromium.
@@ -43,6 +44,7 @@ These were decided here.
 - The same works always get the same result.
 - A drag belongs to the pointer that began it. Other presses, Enter and Space are ignored until it ends.
 - Works are saved in the browser's local storage, so a browser's crash may lose the last minute's work.
+- If the browser's graphics restart, the map comes back by itself, and the plan, Undo and any run are kept.
 - Every tab shares one plan. A tab takes the newest before it changes anything, and can't undo another tab's work.
 - A pin or a basket's tag moves aside if it would cover another's text, or a pond's number. The map scrolls to follow the arrow keys.
 - A loss gets advice on the first goal that was missed. If that's a short catch, the plan has a basket, and the year ends with no way for water to get from the lake to the sea, the advice says that the dams stopped all the water and left eels waiting. It names each season of that year in which they did, and suggests removing a dam or cutting a way around it.
@@ -131,6 +133,7 @@ The names in brackets are files in site/src/rules. The rules below hold for any 
 - Which of the other advice is given, and how any advice is put into words.
 - That each challenge can be won.
 - All that the page draws and does, including drags, keys, touch, undo and saving, and that it shows the run of the chosen challenge. The tests read the table, the verdict, the canvas's colors, and each pin's number, kind and place. That pins and tags keep clear of each other is tested on drawn crowds of up to four cells' pins, four ponds round a basket, or ten baskets. The tests take a number as it's handed to the canvas, and check that one leaves ink, but don't make out its digits from the pixels.
+- That the map comes back after a graphics restart. Scripts kill Chromium's GPU process, which draws in software there, and compare pictures.
 
 ## What's checked as it runs
 

@@ -1,5 +1,8 @@
 // The part of the picture that stands still. It's painted once for each plan and water level, and
 // then copied into every frame.
+//
+// When the browser's graphics restart, it wipes every canvas and resets its pen, each in its own
+// time. So nothing that's on a canvas, or set on a pen, can be counted on in a later frame.
 import browser
 import ../rules/plan { Plan }
 import ../rules/water { Water }
@@ -24,8 +27,13 @@ pub fn prepare(canvas: HTMLCanvasElement) -> Pen? {
   canvas.width = geometry.width * scale
   canvas.height = geometry.height * scale
   pen = try canvas.get_context("2d")
-  pen.scale(scale, scale)
+  use_picture_units(pen)
   pen
+}
+
+pub fn use_picture_units(pen: Pen) {
+  scale = F64(pen.canvas.width) / geometry.width
+  pen.set_transform(scale, 0, 0, scale, 0, 0)
 }
 
 pub fn Backdrop.new(plan: Plan, level: Level) -> Backdrop {
@@ -38,6 +46,11 @@ pub fn Backdrop.new(plan: Plan, level: Level) -> Backdrop {
   }
 
   Backdrop { plan, level, ripples: overlay.ripples(water), image }
+}
+
+// A pen that's been reset has a scale of 1, which `prepare` never gives it.
+pub fn Backdrop.is_wiped(self) -> Bool {
+  @image.get_context("2d") is some(pen) and pen.get_transform().is_identity
 }
 
 pub fn Backdrop.paint(self, pen: Pen, opacity: F64 = 1.0) {

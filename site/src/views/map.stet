@@ -28,6 +28,7 @@ fn animate(canvas: HTMLCanvasElement) {
     now = await Window.next_frame()
     if shown.level != playback.level { (fading, fade_end) = (shown, now + fade_ms) }
     shown = current_backdrop(edit painted)
+    backdrop.use_picture_units(pen)
     shown.paint(pen)
     if now < fade_end { fading.paint(pen, opacity: (fade_end - now) / fade_ms) }
     seconds = if Window.matches_media("(prefers-reduced-motion: reduce)") {
@@ -43,9 +44,14 @@ fn animate(canvas: HTMLCanvasElement) {
   }
 }
 
-// Each water level is painted only once, until the plan changes.
+// Each water level is painted only once, until the plan changes or the browser wipes it.
 fn current_backdrop(edit painted: Map<Level, Backdrop>) -> Backdrop {
-  if painted.get(playback.level) is some(kept) and kept.plan == playback.plan { return kept }
+  if painted.get(playback.level) is some(kept)
+      and kept.plan == playback.plan
+      and not kept.is_wiped() {
+    return kept
+  }
+
   fresh = Backdrop(playback.plan, playback.level)
   painted[playback.level] = copy fresh
   fresh
