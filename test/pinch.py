@@ -1,0 +1,52 @@
+#!/usr/bin/env python3
+"""A pinch zooms and changes nothing. A page test can pinch, but can't see the zoom."""
+import sys
+
+sys.dont_write_bytecode = True
+from support.game import open_game
+
+
+def touch(game, kind, **fingers):
+    points = [{"id": ord(name), "x": x, "y": y} for name, (x, y) in fingers.items()]
+    game.send("Input.dispatchTouchEvent", type=kind, touchPoints=points)
+
+
+def pinch(game, column, row, right=0, down=1):
+    x, y = game.place(column, row)
+    for reach in range(15, 106, 15):
+        touch(game, "touchStart" if reach == 15 else "touchMove",
+              a=(x - right * reach, y - down * reach), b=(x + right * reach, y + down * reach))
+    touch(game, "touchEnd")
+
+
+def outcome(game):
+    """Whether the page has zoomed, and the days that are left. The zoom is then undone."""
+    game.evaluate("new Promise(done => requestAnimationFrame(() => requestAnimationFrame(done)))")
+    seen = (game.evaluate("visualViewport.scale") > 1, game.days_left())
+    game.send("Emulation.setPageScaleFactor", pageScaleFactor=1)
+    game.evaluate("scrollTo(0, 0)")
+    return seen
+
+
+def a_pinch_on_a_tablet_zooms_and_one_finger_still_draws(game):
+    game.press("Channel")
+    pinch(game, 6, 7)
+    assert outcome(game) == (True, 40) and game.is_disabled("Undo")
+
+    touch(game, "touchStart", a=game.place(5, 5))
+    touch(game, "touchMove", a=game.place(6, 5))
+    touch(game, "touchStart", a=game.place(6, 5), b=game.place(14, 10))
+    touch(game, "touchEnd", b=game.place(14, 10))
+    touch(game, "touchMove", a=game.place(7, 5))
+    touch(game, "touchEnd")
+    assert outcome(game) == (False, 31)
+
+    game.press("Undo", "Basket")
+    game.click_cell(3, 3)
+    game.press("Remove")
+    pinch(game, 3, 3)
+    assert outcome(game) == (True, 36)
+
+
+with open_game(820, 1100, is_touched=True) as game:
+    a_pinch_on_a_tablet_zooms_and_one_finger_still_draws(game)
