@@ -1,5 +1,6 @@
 #!/usr/bin/env python3
 """A pinch zooms and changes nothing. A page test can pinch, but can't see the zoom."""
+import itertools
 import sys
 
 sys.dont_write_bytecode = True
@@ -48,5 +49,35 @@ def a_pinch_on_a_tablet_zooms_and_one_finger_still_draws(game):
     assert outcome(game) == (True, 36)
 
 
+def a_pinch_changes_nothing_at_any_width_with_any_tool(game):
+    """Each tool would change the cell that the first finger lands on."""
+    tools = [("Basket", 4, 2), ("Channel", 5, 5), ("Dam", 3, 5), ("Pond", 4, 6), ("Remove", 3, 3)]
+    directions = itertools.cycle([(0, 1), (1, 0), (0.7, 0.7)])
+    for width in [390, 704, 820, 1366]:
+        game.resize(width, 1100, is_touched=True)
+        for tool, column, row in tools:
+            game.press(tool)
+            pinch(game, column, row, *next(directions))
+            assert outcome(game) == (True, 36), (width, tool)
+
+
+def a_drag_builds_its_line_and_never_zooms_whatever_a_second_finger_does(game):
+    game.resize(820, 1100, is_touched=True)
+    game.press("Channel")
+    below_the_map = (400, game.frame()["bottom"] + 20)
+    for (x, y), slide in itertools.product([game.place(14, 10), below_the_map], [0, 40, -40]):
+        touch(game, "touchStart", a=game.place(5, 5))
+        touch(game, "touchMove", a=game.place(6, 5))
+        touch(game, "touchStart", a=game.place(6, 5), b=(x, y))
+        for step in range(1, 6):
+            touch(game, "touchMove", a=game.place(6, 5), b=(x + slide * step, y))
+        touch(game, "touchMove", a=game.place(7, 5), b=(x + slide * 5, y))
+        touch(game, "touchEnd")
+        assert outcome(game) == (False, 27), (x, y, slide)
+        game.press("Undo")
+
+
 with open_game(820, 1100, is_touched=True) as game:
     a_pinch_on_a_tablet_zooms_and_one_finger_still_draws(game)
+    a_pinch_changes_nothing_at_any_width_with_any_tool(game)
+    a_drag_builds_its_line_and_never_zooms_whatever_a_second_finger_does(game)
