@@ -43,6 +43,8 @@ These were decided here.
 - "Remove everything" asks first, and removes nothing without a yes. The question opens on "Keep my works", which Escape chooses too. Undo brings back a plan that was removed.
 - The same works always get the same result.
 - A drag belongs to the pointer that began it. Other presses, Enter and Space are ignored until it ends.
+- Two fingers that are put down together and spread zoom the page and change nothing, at any width and with any tool. One finger draws, except on a phone, where it scrolls.
+- There's a limit to telling a pinch from a drag, and it goes by whether the first finger has begun to slide when the second lands. The browser decides that, at about 15 pixels in the Chromium that was tried. If it has, it's a drag: the second finger is ignored, nothing zooms, and Undo takes back what was built. If it hasn't, and they then move with both down, it's a pinch and builds nothing, even if the second was only a brush or a resting thumb.
 - Works are saved in the browser's local storage, so a browser's crash may lose the last minute's work.
 - If the browser's graphics restart, the map comes back by itself, and the plan, Undo and any run are kept.
 - Every tab shares one plan. A tab takes the newest before it changes anything, and can't undo another tab's work.
@@ -134,6 +136,7 @@ The names in brackets are files in site/src/rules. The rules below hold for any 
 - That each challenge can be won.
 - All that the page draws and does, including drags, keys, touch, undo and saving, and that it shows the run of the chosen challenge. The tests read the table, the verdict, the canvas's colors, and each pin's number, kind and place. That pins and tags keep clear of each other is tested on drawn crowds of up to four cells' pins, four ponds round a basket, or ten baskets. The tests take a number as it's handed to the canvas, and check that one leaves ink, but don't make out its digits from the pixels.
 - That the map comes back after a graphics restart. Scripts kill Chromium's GPU process, which draws in software there, and compare pictures.
+- That a pinch zooms and builds nothing, and that a drag never zooms. A script sends Chromium emulated touches, and no real touch screen has been tried.
 
 ## What's checked as it runs
 

@@ -1,6 +1,7 @@
 #!/usr/bin/env python3
 """A pinch zooms and changes nothing. A page test can pinch, but can't see the zoom."""
 import itertools
+import json
 import sys
 
 sys.dont_write_bytecode = True
@@ -12,9 +13,9 @@ def touch(game, kind, **fingers):
     game.send("Input.dispatchTouchEvent", type=kind, touchPoints=points)
 
 
-def pinch(game, column, row, right=0, down=1):
+def pinch(game, column, row, right=0, down=1, step=15):
     x, y = game.place(column, row)
-    for reach in range(15, 106, 15):
+    for reach in range(15, 15 + 7 * step, step):
         touch(game, "touchStart" if reach == 15 else "touchMove",
               a=(x - right * reach, y - down * reach), b=(x + right * reach, y + down * reach))
     touch(game, "touchEnd")
@@ -59,6 +60,8 @@ def a_pinch_changes_nothing_at_any_width_with_any_tool(game):
             game.press(tool)
             pinch(game, column, row, *next(directions))
             assert outcome(game) == (True, 36), (width, tool)
+            pinch(game, column, row, step=1)
+            assert outcome(game) == (False, 36), (width, tool, "too small to zoom")
 
 
 def a_drag_builds_its_line_and_never_zooms_whatever_a_second_finger_does(game):
@@ -77,7 +80,20 @@ def a_drag_builds_its_line_and_never_zooms_whatever_a_second_finger_does(game):
         game.press("Undo")
 
 
+def a_zoomed_map_builds_on_the_cell_under_the_finger(game):
+    pinch(game, 6, 7, step=10)
+    view = game.evaluate("(({ scale, offsetLeft, offsetTop }) => [scale, offsetLeft, offsetTop])"
+                         "(visualViewport)")
+    assert view[0] > 1
+    x, y = game.place(6, 6)
+    touch(game, "touchStart", a=(x - view[1], y - view[2]))
+    touch(game, "touchEnd")
+    assert outcome(game) == (True, 33)
+    assert json.loads(game.evaluate("localStorage.plan"))["steps"][-1]["cell"] == 6 * 21 + 6
+
+
 with open_game(820, 1100, is_touched=True) as game:
     a_pinch_on_a_tablet_zooms_and_one_finger_still_draws(game)
     a_pinch_changes_nothing_at_any_width_with_any_tool(game)
     a_drag_builds_its_line_and_never_zooms_whatever_a_second_finger_does(game)
+    a_zoomed_map_builds_on_the_cell_under_the_finger(game)

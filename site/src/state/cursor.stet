@@ -1,16 +1,22 @@
 // The cell that the player is pointing at, by mouse, finger or arrow keys.
+import browser
 import ../picture/geometry { Point }
 import ../rules/grid { Cell, Hex }
 import ./playback
 import ./workshop
 
-data Drag { pointer: Int, last: Point }
+// It `may_be_pinch` once another finger has moved beside its own.
+data Drag { pointer: Int, is_finger: Bool, last: Point, may_be_pinch: Bool = false }
 
 // The keys start at the mouth of the creek, which is a good place for a first basket.
 const home: Cell = grid.cell_at(2, 3)
 
 pub var cell: Cell? = none
 var drag: Drag? = none
+
+// From when a touch is known to be part of a drag and not of a pinch, until the next touch that
+// has the screen to itself.
+var is_drawing = false
 
 fn point_of(event: PointerEvent) -> Point {
   Point { x: event.x, y: event.y } * (geometry.width / event.width)
@@ -23,7 +29,7 @@ pub fn press(event: PointerEvent) {
   if event.button != 0 or is_intruding(event) { return }
   @cell = geometry.cell_under(point_of(event))
   if playback.is_building and @cell is some(cell) {
-    @drag = Drag { pointer: event.id, last: point_of(event) }
+    @drag = Drag { pointer: event.id, is_finger: event.touch, last: point_of(event) }
     workshop.begin_stroke(cell)
   }
 }
@@ -31,17 +37,44 @@ pub fn press(event: PointerEvent) {
 pub fn move(event: PointerEvent) {
   point = point_of(event)
   @cell = geometry.cell_under(point)
-  if @drag is some(drag) and drag.pointer == event.id {
-    for crossed in geometry.cells_along(drag.last, point) { workshop.extend_stroke(crossed) }
+  held = @drag else return
+  if held.pointer == event.id {
+    for crossed in geometry.cells_along(held.last, point) { workshop.extend_stroke(crossed) }
 
-    @drag = Drag { pointer: event.id, last: point }
+    @drag = Drag { ..held, last: point }
+  } else if held.is_finger and event.touch {
+    @drag = Drag { ..held, may_be_pinch: true }
   }
 }
 
 pub fn release(event: PointerEvent) {
   if @drag?.pointer != event.id { return }
+
+  // The browser doesn't interrupt a pinch that's too small to zoom.
+  is_pinch = @drag?.may_be_pinch == true and not @is_drawing
   @drag = none
-  workshop.finish_stroke()
+  if is_pinch { workshop.cancel_stroke() } else { workshop.finish_stroke() }
+}
+
+// The browser zooms for any two fingers. If they came down together it interrupts the drag first,
+// but otherwise it would zoom the map under a drag that goes on. The only way to stop that is to
+// refuse every touchmove from the drag's first, wherever on the page the second finger is.
+pub fn guard_drags_from_zoom(map: HTMLCanvasElement) {
+  document.on_touchstart(event => if event.touches.size == 1 { @is_drawing = false })
+  document.on_touchmove(event => refuse_zoom(event, map), passive: false)
+}
+
+fn refuse_zoom(event: TouchEvent, map: HTMLCanvasElement) {
+  if @drag is some(drag) and (event.touches.size == 1 or not drag.is_finger) and can_draw_on(map) {
+    @is_drawing = true
+  }
+
+  if @is_drawing { event.prevent_default() }
+}
+
+// On a phone, the styles have one finger scroll the map instead.
+fn can_draw_on(map: HTMLCanvasElement) -> Bool {
+  window.get_computed_style(map).get_property_value("touch-action") == "pinch-zoom"
 }
 
 pub fn interrupt(event: PointerEvent) {

@@ -1,7 +1,7 @@
 .map { margin: 0; min-width: 0; }
 
 canvas { display: block; width: 100%; aspect-ratio: 1032 / 558; border-radius: 0.75rem; }
-.building canvas { cursor: crosshair; touch-action: none; }
+.building canvas { cursor: crosshair; touch-action: pinch-zoom; }
 
 /* The cursor is painted on the canvas. This unseen point stands in for it, to be scrolled to. */
 .sheet { position: relative; }

@@ -105,7 +105,10 @@ pub view WetlandMap() {
           on.pointercancel={cursor.interrupt(event)}
           on.pointerleave={cursor.leave(event)}
           on.keydown={if cursor.press_key(event) { reveal_cursor() }}
-          on.mount={await animate(element)}
+          on.mount={
+            cursor.guard_drags_from_zoom(element)
+            await animate(element)
+          }
         ></canvas>
         if cursor.cell is some(cell) {
           at = geometry.center(cell)
