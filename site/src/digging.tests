@@ -73,3 +73,13 @@ test "a pond's description warns until a basket touches it" {
   point(tab, 4, 4)
   expect inspected(tab) == "Stony rise with a pond. Sound, with 0 eels."
 }
+
+test "in a narrow window, a click that removes the last pond leaves the work below it" {
+  tab = open_game()
+  tab.resize(360, 900)
+  player.load_works(tab, [(3, 3, :set_basket(4)), (3, 2, :dig_pond)])
+  tab.click("Remove")
+  player.scroll_to_top(tab)
+  player.click_with_slip(tab, 3, 2)
+  expect days_left(tab) == 36
+}

@@ -136,6 +136,23 @@ pub fn slide(tab: BrowserTab, column: Int, row: Int) {
 
 pub fn click_cell(tab: BrowserTab, column: Int, row: Int) { drag_along(tab, row, column, column) }
 
+// Anywhere else, the browser scrolls to make up for a change in the height of what's out of view.
+pub fn scroll_to_top(tab: BrowserTab) {
+  tab.scroll_by(css("h1"), 0.0, -2000.0)
+  expect tab.bounding_box(css("html")).y == 0.0
+}
+
+// The mouse slips two pixels to the right in the window, whatever the map does meanwhile.
+pub fn click_with_slip(tab: BrowserTab, column: Int, row: Int) {
+  point(tab, column, row)
+  (x, y) = pixel(tab, column, row)
+  before = tab.bounding_box(css("canvas"))
+  tab.pointer_down()
+  after = tab.bounding_box(css("canvas"))
+  tab.point_at(css("canvas"), before.x + x + 2.0 - after.x, before.y + y - after.y)
+  tab.pointer_up()
+}
+
 pub fn drag_along(tab: BrowserTab, row: Int, from: Int, to: Int) {
   point(tab, from, row)
   tab.pointer_down()
