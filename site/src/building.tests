@@ -154,3 +154,30 @@ test "clicking a basket again changes its gaps, and costs nothing" {
   click_cell(tab, 3, 3)
   expect inspected(tab).starts_with("Shallow creek with a 5 cm basket.") and days_left(tab) == 36
 }
+
+test "in any window, with any tool, the map stays where it is for as long as it's pressed" {
+  set_time_limit(240s)
+  tab = open_game()
+  var jumps = List<(Int, Text)>()
+  for width in [320, 360, 720, 1280] {
+    tab.resize(width, 900)
+
+    // Each is the first of its kind to be built, and then the last to be removed.
+    for (tool, column, row) in [
+      ("Basket", 3, 3), ("Channel", 5, 5), ("Dam", 3, 5), ("Pond", 3, 2),
+    ] {
+      for step in [tool, "Remove"] {
+        tab.click(step)
+        player.scroll_to_top(tab)
+        point(tab, column, row)
+        before = tab.bounding_box(css("canvas"))
+        tab.pointer_down()
+        if tab.bounding_box(css("canvas")) != before { jumps.push((width, step)) }
+        tab.pointer_up()
+        expect (days_left(tab) == 40) == (step == "Remove")
+      }
+    }
+  }
+
+  expect jumps == []
+}
