@@ -42,6 +42,7 @@ These were decided here.
 - A shallow channel replaces a deep one that it's dragged across, as a low dam replaces a taller one. Undo brings it back.
 - "Remove everything" asks first, and removes nothing without a yes. The question opens on "Keep my works", which Escape chooses too. Undo brings back a plan that was removed.
 - The same works always get the same result.
+- The map stays where it is while it's pressed.
 - A drag belongs to the pointer that began it. Other presses, Enter and Space are ignored until it ends.
 - Two fingers that are put down together and spread zoom the page and change nothing, at any width and with any tool. One finger draws, except on a phone, where it scrolls.
 - There's a limit to telling a pinch from a drag, and it goes by whether the first finger has begun to slide when the second lands. The browser decides that, at about 15 pixels in the Chromium that was tried. If it has, it's a drag: the second finger is ignored, nothing zooms, and Undo takes back what was built. If it hasn't, and they then move with both down, it's a pinch and builds nothing, even if the second was only a brush or a resting thumb.

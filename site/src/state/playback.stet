@@ -68,7 +68,10 @@ pub live ponds: List<PondMark> = if @run is some(run) {
   pond_marks.planned(@plan, @waters)
 }
 
-pub live shows_meals = progress.current.needs_meals or not @ponds.is_empty()
+// This changes words above the map. So it doesn't follow a stroke's draft, or the map would move
+// while it's pressed.
+pub live shows_meals =
+  progress.current.needs_meals or not (@run?.world.plan else workshop.built).ponds().is_empty()
 
 pub fn start() {
   cursor.cancel()

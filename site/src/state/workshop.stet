@@ -14,7 +14,7 @@ data Stroke { change: Change, draft: Plan, cells: List<Cell> = [], refusal: Refu
 
 live saved = storage.slot("plan", Blueprint {}, on.outside_change: follow_other_tab())
 
-var built: Plan = @saved.value.build()
+pub var built: Plan = @saved.value.build()
 var stroke: Stroke? = none
 pub var history = History<Plan>.new()
 
