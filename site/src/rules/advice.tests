@@ -205,3 +205,28 @@ test "wherever dams stand, they're blamed for just the seasons with no way to th
     }
   }
 }
+
+// So little water takes this way round the lake's corner that the basket's tag shows 0%.
+fn backwater(gap: Gap) -> List<(Int, Int, Change)> {
+  [(0, 0, :cut(0)), (0, 1, :cut(0)), (1, 1, :cut(0)), (1, 1, :set_basket(gap))]
+}
+
+test "a basket that caught an eel in autumn was in the current, though its tag shows 0%" {
+  run = Outcome(samples.built(backwater(4)), :basket)
+  autumn = calendar.season(0, :autumn)
+  expect run.world.water(autumn.start).percent(grid.cell_at(1, 1)) == 0
+  expect Tally(run.journeys, autumn).caught() == 1 and run.years[0].stranded == 0
+  expect verdict(:basket, backwater(4))
+    == (
+      1,
+      2,
+      "Eels follow the current. Send more of it to a basket with a dam or a short cut, or try other gaps.",
+    )
+}
+
+test "a basket that shows 0% and caught nothing had no current" {
+  words =
+    "No current reached a basket in autumn, when most eels run. A channel needs water at both ends."
+  expect verdict(:basket, backwater(6)) == (1, 0, words)
+  expect verdict(:basket, [(0, 8, :cut(0)), (0, 8, :set_basket(4))]) == (1, 0, words)
+}
