@@ -55,7 +55,7 @@ spec fn lost_catches(run: Outcome, period: Period) -> Int {
   })
 }
 
-// Whether some basket is in the current at this tick, with no flood going over it.
+// Whether some basket's tag shows a current at this tick, with no flood going over it.
 spec fn has_working_basket(run: Outcome, tick: Int) -> Bool {
   any cell: Cell {
     site = run.world.plan.at(cell)
@@ -80,14 +80,20 @@ pub fn for_miss(run: Outcome, miss: Miss) -> Advice {
 
   spec is_made_up =
     run.years[miss.year].large_caught + lost_catches(run, period) >= run.challenge.least_catch
-  spec autumn = calendar.season(miss.year, :autumn).start
+  spec autumn = calendar.season(miss.year, :autumn)
+  spec autumn_catch = run.journeys.count(one => meets(one, :caught, autumn))
+  spec was_working = has_working_basket(run, autumn.start) or (has_basket and autumn_catch > 0)
   claim if miss.goal == :harvest {
-    if has_working_basket(run, autumn) and not ends_shut {
+    if was_working and not ends_shut {
       result == (if is_made_up { Advice.mend_shallows } else { Advice.draw_current })
     } else {
       result is not (:mend_shallows | :draw_current)
     }
   }
+
+  // The harm: nobody whose basket caught an eel in autumn is told that no current reached it, that
+  // it was dry, or that the flood went over it.
+  claim if result is :reach_water | :dig_deep | :fish_shallows { autumn_catch == 0 }
 
   // The harm: the current is never blamed when the stranded eels would have made up the catch.
   claim if result == :draw_current { not is_made_up }
