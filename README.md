@@ -52,6 +52,7 @@ These were decided here.
 - A pin or a basket's tag moves aside if it would cover another's text, or a pond's number. The map scrolls to follow the arrow keys.
 - A loss gets advice on the first goal that was missed. If that's a short catch, the plan has a basket, and the year ends with no way for water to get from the lake to the sea, the advice says that the dams stopped all the water and left eels waiting. It names each season of that year in which they did, and suggests removing a dam or cutting a way around it.
 - A *lost catch* is a large eel that's thicker than the gaps of at least one basket in the plan. If a catch is short though a basket was working in the autumn's current, and the dams aren't to blame, the advice goes by the lost catches that were stranded in that year. If they would have brought its catch up to the goal, it's about stranding, and otherwise it's that eels follow the current. This is a rule of thumb, since nobody can know that those eels would have met a basket.
+- For that advice, a basket that caught any eel, large or small, in the year's autumn was working in that autumn's current, even if its tag shows 0%. Any other was working if its tag shows at least 1% and no flood went over it.
 - The advice on too few breeders needn't mention a dam, even if one was the cause.
 
 ### Ponds and meals
@@ -119,7 +120,7 @@ The names in brackets are files in site/src/rules. The rules below hold for any 
 - **Building** (site, plan). The days spent and the days left always add up to 40, and neither is negative. A change that its place allows is built exactly when there are days for it, and touches no other cell. One that's refused changes nothing. Ponds are allowed on just the marsh, flats and stony rises that have nothing built on them, and nothing can be built on a pond. Where other works are allowed, and what any work costs, is only tested.
 - **Removing everything** (site/src/app.stet). No control or key can use it unless the player has said yes to a question. What the question says, and that each use asks again, is only tested.
 - **Advice on dams** (advice). You're told that dams stopped the water exactly when the catch was short, the plan has a basket, and no water is running as that year ends. The seasons that it names are just those of that year in which none ran.
-- **Advice on other short catches** (advice). They're blamed on stranding or on the current exactly when a basket was working in autumn. Stranding gets the blame if that year's stranded lost catches would have made up the catch, and the current otherwise. Here a basket is working if no flood is going over it, and its tag shows at least 1% of the current. One that shows 0% counts as having none, though it may catch an eel.
+- **Advice on other short catches** (advice). They're blamed on stranding or on the current exactly when a basket was working in autumn. Stranding gets the blame if that year's stranded lost catches would have made up the catch, and the current otherwise. Here a basket is working if it caught any eel that autumn, or if its tag shows at least 1% of the current and no flood is going over it. After an autumn in which an eel was caught, you're never given the advice for a basket that had no current, was dry or was under the flood. The dams are considered first.
 - **Advice on ponds** (advice). A hungry season gets the first of its four pieces of advice that applies by its end. Waste is blamed on ponds exactly when more eels died in them that year than were stranded, and more than were caught small.
 
 ## What's only tested

@@ -65,6 +65,11 @@ spec fn has_working_basket(run: Outcome, tick: Int) -> Bool {
   }
 }
 
+// Whether any eel, large or small, was caught in the period.
+spec fn has_catch(run: Outcome, period: Period) -> Bool {
+  any one in run.journeys { meets(one, :caught, period) }
+}
+
 pub fn for_miss(run: Outcome, miss: Miss) -> Advice {
   spec period = calendar.year(miss.year)
   spec has_basket = any cell: Cell { run.world.plan.at(cell).basket is not none }
@@ -81,8 +86,8 @@ pub fn for_miss(run: Outcome, miss: Miss) -> Advice {
   spec is_made_up =
     run.years[miss.year].large_caught + lost_catches(run, period) >= run.challenge.least_catch
   spec autumn = calendar.season(miss.year, :autumn)
-  spec autumn_catch = run.journeys.count(one => meets(one, :caught, autumn))
-  spec was_working = has_working_basket(run, autumn.start) or (has_basket and autumn_catch > 0)
+  spec was_working =
+    has_working_basket(run, autumn.start) or (has_basket and has_catch(run, autumn))
   claim if miss.goal == :harvest {
     if was_working and not ends_shut {
       result == (if is_made_up { Advice.mend_shallows } else { Advice.draw_current })
@@ -93,7 +98,7 @@ pub fn for_miss(run: Outcome, miss: Miss) -> Advice {
 
   // The harm: nobody whose basket caught an eel in autumn is told that no current reached it, that
   // it was dry, or that the flood went over it.
-  claim if result is :reach_water | :dig_deep | :fish_shallows { autumn_catch == 0 }
+  claim if result is :reach_water | :dig_deep | :fish_shallows { not has_catch(run, autumn) }
 
   // The harm: the current is never blamed when the stranded eels would have made up the catch.
   claim if result == :draw_current { not is_made_up }
@@ -143,16 +148,30 @@ fn for_few_breeders(year: Tally) -> Advice {
 }
 
 fn for_poor_catch(run: Outcome, year: Int) -> Advice {
-  autumn = calendar.season(year, :autumn).start
-  level = run.world.level(autumn)
-  baskets = run.world.plan.baskets()
-  if baskets.is_empty() { return :set_basket }
+  if run.world.plan.baskets().is_empty() { return :set_basket }
 
   // Eels that a dam holds back go on once the way opens, but after spring that's too late to count.
   shut = shut_seasons(run, year)
   if shut.has(:spring) { return :remove_dam(shut) }
 
-  in_current = baskets.filter(cell => run.world.water(autumn).percent(cell) > 0)
+  if for_idle_baskets(run, calendar.season(year, :autumn)) is some(advice) { return advice }
+
+  // This is a rule of thumb, since nobody can know that those eels would have met a basket.
+  possible = run.years[year].large_caught + count_lost_catches(run, calendar.year(year))
+  if possible >= run.challenge.least_catch { :mend_shallows } else { :draw_current }
+}
+
+// Why no basket was working in the autumn's current, or none if one was.
+fn for_idle_baskets(run: Outcome, autumn: Period) -> Advice? {
+  claim (result is none) == (has_working_basket(run, autumn.start) or has_catch(run, autumn))
+  claim if result is some(advice) { advice is :reach_water | :dig_deep | :fish_shallows }
+
+  // A basket can catch an eel in a current so weak that its tag shows 0%.
+  if run.journeys.any(one => tally.ends_in(one, autumn, :caught)) { return none }
+
+  level = run.world.level(autumn.start)
+  in_current =
+    run.world.plan.baskets().filter(cell => run.world.water(autumn.start).percent(cell) > 0)
   if in_current.is_empty() {
     return if level == :drought { :dig_deep } else { :reach_water }
   }
@@ -161,9 +180,7 @@ fn for_poor_catch(run: Outcome, year: Int) -> Advice {
     return :fish_shallows
   }
 
-  // This is a rule of thumb, since nobody can know that those eels would have met a basket.
-  possible = run.years[year].large_caught + count_lost_catches(run, calendar.year(year))
-  if possible >= run.challenge.least_catch { :mend_shallows } else { :draw_current }
+  none
 }
 
 fn count_lost_catches(run: Outcome, period: Period) -> Int {

@@ -230,3 +230,11 @@ test "a basket that shows 0% and caught nothing had no current" {
   expect verdict(:basket, backwater(6)) == (1, 0, words)
   expect verdict(:basket, [(0, 8, :cut(0)), (0, 8, :set_basket(4))]) == (1, 0, words)
 }
+
+// The basket catches an eel in year 1's autumn, and one in year 6, but not in its autumn.
+test "a catch in another season or year doesn't put a basket in this autumn's current" {
+  run = Outcome(samples.built(backwater(4)), :generations)
+  expect run.years.map(year => year.caught()) == [1, 0, 0, 0, 0, 1]
+  expect List.filled_by(6, year => for_miss(run, Miss { year, goal: :harvest }))
+    == [:draw_current, :dig_deep, :fish_shallows, :reach_water, :fish_shallows, :reach_water]
+}
