@@ -281,3 +281,25 @@ test "a pin's number is really painted on it" {
   wait(500ms)
   expect 0 < player.ink_width(tab, 3, 3, lift: 18) < two_digits
 }
+
+// A pond's wall reaches 25 units from its center, and these pins at most 17 from theirs.
+test "a pond's pins touch it, and not the pond two rows below" with Lettering = BlankLettering {} {
+  set_time_limit(120s)
+  tab = open_game()
+  player.load_works(tab, [
+    (9, 3, :set_basket(5)), (3, 5, :raise(3)), (10, 2, :dig_pond), (10, 4, :dig_pond),
+  ])
+  tab.click("8. The lean years")
+  run_to_end(tab)
+  (marsh, rise) = (geometry.center(grid.cell_at(10, 2)), geometry.center(grid.cell_at(10, 4)))
+  var seen = List<Text>()
+  for (number, at) in writing().filter(((_, at)) => (at - marsh).length() < 100.0) {
+    kind = player.pin_under(tab, at.x, at.y)
+    seen.push("{number} {kind}".trim())
+    if kind is "died" | "washed out" {
+      expect (at - marsh).length() < 35.0 and (at - rise).length() > 45.0
+    }
+  }
+
+  expect seen.sorted() == ["0", "13 washed out", "2 stranded", "20 died", "214 caught", "9"]
+}
