@@ -113,3 +113,66 @@ test "however ponds crowd round a basket, their numbers and their pins can be re
     }
   }
 }
+
+// A pond's wall reaches 25 units from its center.
+fn touches(one: Placed, pond: grid.Cell) -> Bool {
+  (one.at - center(pond)).length() < 25.0
+    or List
+      .filled_by(63, i => geometry.polar(0.1 * F64(i), 25.0))
+      .any(rim => covers(one, center(pond) + rim))
+}
+
+// The straight way from the bed of a pin's pond up to the pin's edge. It's empty if they overlap.
+fn way_to(one: Placed) -> List<Point> {
+  apart = one.at - center(one.cell)
+  List
+    .filled_by(
+      apart.length().to_int_clamped(16, 2000) - 16,
+      i => center(one.cell) + geometry.polar(apart.angle(), F64(16 + i)),
+    )
+    .filter(point => not covers(one, point))
+}
+
+fn expect_plain_owners(marks: Marks, dug: [PondMark]) {
+  placed = lay_out(marks, dug)
+  for one in placed {
+    if one.pin is not (:died | :washed_out) { continue }
+    way = way_to(one)
+    for other in placed {
+      if other == one { continue }
+      expect not covers_number(other, one) and not covers_number(one, other)
+      expect not way.any(point => covers(other, point))
+    }
+
+    for pond in dug {
+      if pond.cell == one.cell { continue }
+      expect not touches(one, pond.cell)
+
+      // A pond's number is at most 20 units wide, and 14 tall.
+      middle = center(pond.cell)
+      expect way.all(point => (point.x - middle.x).abs() > 10.0 or (point.y - middle.y).abs() > 7.0)
+    }
+  }
+}
+
+// The work days pay for a basket and twelve ponds at most.
+type Spread = Int where 0 <= it <= 3
+type ManyPonds = List<(Spread, Spread, Losses, Losses, Eels)> where it.size <= 12
+
+test "however ponds crowd, a pin for a loss is on no other pond, and nothing parts it from its own" (
+  corner: grid.Cell,
+  crowd: ManyPonds,
+) {
+  nothing = List.filled(grid.cell_count, 0)
+  var marks = Marks { caught: nothing, stranded: nothing, swept: nothing }
+  var dug = List<PondMark>()
+  hex = grid.hex_of(corner)
+  for (right, down, died, washed_out, stranded) in crowd {
+    cell = grid.Hex { column: hex.column + right, row: hex.row + down }.nearest_cell()
+    if dug.any(one => one.cell == cell) { continue }
+    dug.push(PondMark { cell, condition: :sound, eels: 10, died, washed_out })
+    marks.stranded[cell] = stranded
+  }
+
+  expect_plain_owners(marks, dug.sorted_by(one => one.cell))
+}
