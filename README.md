@@ -50,6 +50,7 @@ These were decided here.
 - If the browser's graphics restart, the map comes back by itself, and the plan, Undo and any run are kept.
 - Every tab shares one plan. A tab takes the newest before it changes anything, and can't undo another tab's work.
 - A pin or a basket's tag moves aside if it would cover another's text, or a pond's number. The map scrolls to follow the arrow keys.
+- A pin for eels that died or were washed out touches no pond but its own. If it has to stand off from that one, a line of its color ties it to a dot in the pond's bed.
 - A loss gets advice on the first goal that was missed. If that's a short catch, the plan has a basket, and the year ends with no way for water to get from the lake to the sea, the advice says that the dams stopped all the water and left eels waiting. It names each season of that year in which they did, and suggests removing a dam or cutting a way around it.
 - A *lost catch* is a large eel that's thicker than the gaps of at least one basket in the plan. If a catch is short though a basket was working in the autumn's current, and the dams aren't to blame, the advice goes by the lost catches that were stranded in that year. If they would have brought its catch up to the goal, it's about stranding, and otherwise it's that eels follow the current. This is a rule of thumb, since nobody can know that those eels would have met a basket.
 - For that advice, a basket that caught any eel, large or small, in the year's autumn was working in that autumn's current, even if its tag shows 0%. Any other was working if its tag shows at least 1% and no flood went over it.
@@ -136,7 +137,7 @@ The names in brackets are files in site/src/rules. The rules below hold for any 
 - Which eels a flood took past the baskets, and where and when. That's compared with a plain reading of the rule, on drawn plans.
 - Which of the other advice is given, and how any advice is put into words.
 - That each challenge can be won.
-- All that the page draws and does, including drags, keys, touch, undo and saving, and that it shows the run of the chosen challenge. The tests read the table, the verdict, the canvas's colors, and each pin's number, kind and place. That pins and tags keep clear of each other is tested on drawn crowds of up to four cells' pins, four ponds round a basket, or ten baskets. The tests take a number as it's handed to the canvas, and check that one leaves ink, but don't make out its digits from the pixels.
+- All that the page draws and does, including drags, keys, touch, undo and saving, and that it shows the run of the chosen challenge. The tests read the table, the verdict, the canvas's colors, and each pin's number, kind and place. That pins and tags keep clear of each other is tested on drawn crowds of up to four cells' pins, four ponds round a basket, or ten baskets. That a pond's pins touch no other pond, and that their lines aren't hidden and cross no number, is tested on drawn clusters of ponds, and on twelve packed together. The tests take a number as it's handed to the canvas, and check that one leaves ink, but don't make out its digits from the pixels.
 - That the map comes back after a graphics restart. Scripts kill Chromium's GPU process, which draws in software there, and compare pictures.
 - That a pinch zooms and builds nothing, and that a drag never zooms. A script sends Chromium emulated touches, and no real touch screen has been tried.
 

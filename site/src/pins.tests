@@ -9,6 +9,7 @@ import ./rules/grid
 import ./rules/marks { Marks }
 import ./rules/outcome { Outcome }
 import ./rules/samples
+import ./rules/site { Change }
 
 with test_tabs
 
@@ -292,8 +293,11 @@ test "a pond's pins touch it, and not the pond two rows below" with Lettering = 
   tab.click("8. The lean years")
   run_to_end(tab)
   (marsh, rise) = (geometry.center(grid.cell_at(10, 2)), geometry.center(grid.cell_at(10, 4)))
+  basket = geometry.center(grid.cell_at(9, 3))
   var seen = List<Text>()
-  for (number, at) in writing().filter(((_, at)) => (at - marsh).length() < 100.0) {
+  for (number, at) in writing() {
+    // The cells round about have pins of their own.
+    if [marsh, rise, basket].all(work => (at - work).length() > 40.0) { continue }
     kind = player.pin_under(tab, at.x, at.y)
     seen.push("{number} {kind}".trim())
     if kind is "died" | "washed out" {
@@ -302,4 +306,31 @@ test "a pond's pins touch it, and not the pond two rows below" with Lettering = 
   }
 
   expect seen.sorted() == ["0", "13 washed out", "2 stranded", "20 died", "214 caught", "9"]
+}
+
+test "a pin with no room at its pond is joined to it by a line" with Lettering = BlankLettering {} {
+  set_time_limit(120s)
+  tab = open_game()
+  var works: List<(Int, Int, Change)> = [(10, 3, :set_basket(4)), (3, 5, :raise(3))]
+  for row in 0..=2 {
+    for column in (if row == 2 { 10 } else { 9 })..=12 { works.push((column, row, :dig_pond)) }
+  }
+
+  player.load_works(tab, works)
+  tab.click("8. The lean years")
+  run_to_end(tab)
+  player.point(tab, 11, 2)
+  expect player.inspected(tab).contains("10 washed out")
+  tab.hover(css("h1"))
+
+  middle = geometry.center(grid.cell_at(11, 2))
+  (_, at) = writing().first_where(((number, _)) => number == "10") else panic("the pin is missing")
+  expect (at - middle).length() > 50.0
+  for distance in 16..=50 by 2 {
+    point = middle + geometry.polar((at - middle).angle(), F64(distance))
+
+    // The pin's dark rim crosses the line, 13 to 19 units from its center.
+    if 12.0 < (at - point).length() < 20.0 { continue }
+    expect player.pin_under(tab, point.x, point.y) == "washed out"
+  }
 }

@@ -26,6 +26,11 @@ pub fn spread(labels: [Label], fixed: [Label] = []) -> List<Point> {
   settled[fixed.size..].map(label => label.at)
 }
 
+// Whether the label can stay where it is, with these others already there.
+pub fn has_room(label: Label, others: [Label]) -> Bool {
+  not others.any(other => Zone { center: other.at, reach: room_between(label, other) }.has(label.at))
+}
+
 // Two labels are far enough apart if their centers differ by this much in either direction.
 fn room_between(a: Label, b: Label) -> Point {
   (one_way, other_way) = (a.shape + b.text, b.shape + a.text)
@@ -47,7 +52,7 @@ fn find_room(label: Label, zones: [Zone]) -> Point {
 
 fn just_past(middle: F64, reach: F64) -> List<F64> { [middle - reach - 1.0, middle + reach + 1.0] }
 
-fn is_on_map(label: Label, at: Point) -> Bool {
+pub fn is_on_map(label: Label, at: Point) -> Bool {
   label.shape.x <= at.x <= geometry.width - label.shape.x
     and margin <= at.y <= geometry.height - margin
 }

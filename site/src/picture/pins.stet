@@ -7,6 +7,7 @@ import ./brush { Pen }
 import ./geometry { Point, center }
 import ./labels { Label, margin }
 import ./ponds
+import ./strings { Tied }
 
 const ink = "#1d1710"
 const rim_width = 1.5
@@ -48,24 +49,43 @@ pub fn paint(pen: Pen, marks: Marks, all_ponds: [PondMark]) {
     }
   }
 
-  for one in lay_out(marks, all_ponds) { paint_pin(pen, one.pin, one.count, one.at) }
+  for one in lay_out(marks, all_ponds) {
+    if one.pin.is_pond_loss() { paint_string(pen, one) }
+    paint_pin(pen, one.pin, one.count, one.at)
+  }
 }
 
+fn Pin.is_pond_loss(self) -> Bool { self is :died | :washed_out }
+
+// They're in the order to paint them. Ponds' losses have first choice of places, and go on top.
 fn lay_out(marks: Marks, all_ponds: [PondMark]) -> List<Placed> {
-  var placed = List<Placed>()
+  var placed = List<Placed>(), losses = List<Placed>()
   for cell in 0..grid.cell_count {
     pond = all_ponds.first_where(one => one.cell == cell)
     shown = Pin.all.filter(pin => pin.count(marks, pond, cell) > 0)
-    for i, pin in shown {
+    stack = shown.filter(pin => not pin.is_pond_loss())
+    for i, pin in stack {
       count = pin.count(marks, pond, cell)
-      placed.push(Placed { pin, cell, count, at: place(cell, shown, i) })
+      placed.push(Placed { pin, cell, count, at: place(cell, stack, i) })
+    }
+
+    for pin in shown.filter(pin => pin.is_pond_loss()) {
+      losses.push(Placed { pin, cell, count: pin.count(marks, pond, cell), at: center(cell) })
     }
   }
 
-  fixed = all_ponds.map(one => ponds.label(one.cell))
+  tied = strings.arrange(
+    List.filled_by(losses.size, i => Tied {
+      index: i,
+      pond: losses[i].cell,
+      pin: losses[i].label(),
+    }),
+    all_ponds.map(one => one.cell),
+  )
+  fixed = all_ponds.map(one => ponds.label(one.cell)) + tied.flat_map(one => one.labels())
   for i, at in labels.spread(placed.map(one => one.label()), fixed: fixed) { placed[i].at = at }
 
-  placed
+  placed + tied.map(one => Placed { ..losses[one.index], at: one.pin.at })
 }
 
 // A number is 14 units tall, and each digit is at most 10 wide.
@@ -105,6 +125,15 @@ fn Pin.count(self, marks: Marks, pond: PondMark?, cell: grid.Cell) -> Int {
 }
 
 fn radius_for(count: Int) -> F64 { min(9.5 + 1.2 * F64(count).sqrt(), 17.0) }
+
+// A pin that overlaps its pond's bed hides its own string.
+fn paint_string(pen: Pen, loss: Placed) {
+  knot = strings.knot(loss.cell, loss.at)
+  for (color, width) in [(ink, 5.0), (loss.pin.color, 2.5)] {
+    brush.line(pen, [knot, loss.at], color, width)
+    brush.disc(pen, knot, width / 2.0 + 1.5, color)
+  }
+}
 
 fn paint_pin(pen: Pen, pin: Pin, count: Int, at: Point) {
   radius = radius_for(count)

@@ -1,3 +1,5 @@
+import ../rules/plan { Plan }
+
 test "on any cell, any stack of pins has its numbers on the map and clear of each other" {
   stacks: List<List<Pin>> = [[:caught], [:swept], [:caught, :swept], [:caught, :stranded, :swept]]
   for cell in 0..grid.cell_count {
@@ -133,46 +135,68 @@ fn way_to(one: Placed) -> List<Point> {
     .filter(point => not covers(one, point))
 }
 
+// A number is 14 units tall, and each digit is at most 10 wide.
+fn crosses_number(way: [Point], number: Int, at: Point) -> Bool {
+  reach = 5.0 * F64("{number}".size)
+  way.any(point => (point.x - at.x).abs() <= reach and (point.y - at.y).abs() <= 7.0)
+}
+
 fn expect_plain_owners(marks: Marks, dug: [PondMark]) {
   placed = lay_out(marks, dug)
-  for one in placed {
+  for i, one in placed {
     if one.pin is not (:died | :washed_out) { continue }
     way = way_to(one)
-    for other in placed {
-      if other == one { continue }
+    for j, other in placed {
+      if i == j { continue }
       expect not covers_number(other, one) and not covers_number(one, other)
-      expect not way.any(point => covers(other, point))
+      expect not crosses_number(way, other.count, other.at)
+
+      // Only what's painted later can hide a string.
+      expect j < i or not way.any(point => covers(other, point))
     }
 
     for pond in dug {
-      if pond.cell == one.cell { continue }
-      expect not touches(one, pond.cell)
-
-      // A pond's number is at most 20 units wide, and 14 tall.
-      middle = center(pond.cell)
-      expect way.all(point => (point.x - middle.x).abs() > 10.0 or (point.y - middle.y).abs() > 7.0)
+      expect not crosses_number(way, pond.eels, center(pond.cell))
+      expect pond.cell == one.cell or not touches(one, pond.cell)
     }
   }
 }
 
-// The work days pay for a basket and twelve ponds at most.
 type Spread = Int where 0 <= it <= 3
-type ManyPonds = List<(Spread, Spread, Losses, Losses, Eels)> where it.size <= 12
 
-test "however ponds crowd, a pin for a loss is on no other pond, and nothing parts it from its own" (
+test "however ponds crowd, a loss's pin is on no other pond, and nothing parts it from its own" (
   corner: grid.Cell,
-  crowd: ManyPonds,
+  crowd: List<(Spread, Spread, Losses, Losses, Eels)>,
 ) {
   nothing = List.filled(grid.cell_count, 0)
   var marks = Marks { caught: nothing, stranded: nothing, swept: nothing }
   var dug = List<PondMark>()
+  var plan = Plan()
   hex = grid.hex_of(corner)
   for (right, down, died, washed_out, stranded) in crowd {
     cell = grid.Hex { column: hex.column + right, row: hex.row + down }.nearest_cell()
-    if dug.any(one => one.cell == cell) { continue }
+    plan.apply(cell, :dig_pond) catch _ { continue }
     dug.push(PondMark { cell, condition: :sound, eels: 10, died, washed_out })
     marks.stranded[cell] = stranded
   }
 
   expect_plain_owners(marks, dug.sorted_by(one => one.cell))
+}
+
+test "twelve ponds packed into the marsh at the map's edge can each show both losses" {
+  places = [
+    (7, 0), (8, 0), (9, 0), (10, 0), (11, 0), (6, 1), (7, 1), (8, 1), (9, 1), (10, 1), (11, 1),
+    (10, 2),
+  ]
+  nothing = List.filled(grid.cell_count, 0)
+  expect_plain_owners(
+    Marks { caught: nothing, stranded: nothing, swept: nothing },
+    places.map(((column, row)) => PondMark {
+      cell: grid.cell_at(column, row),
+      condition: :sound,
+      eels: 10,
+      died: 120,
+      washed_out: 120,
+    }),
+  )
 }

@@ -12,6 +12,9 @@ import ./labels { Label }
 
 const radius = 19.0
 
+// How far a pond's wall, or its waves, reach from its center.
+pub const reach = 26.0
+
 table bed_color(condition: Condition) -> Str {
   :sound   => "#176270"
   :dry     => "#d9b98c"
@@ -45,6 +48,12 @@ pub fn paint_numbers(pen: Pen, ponds: [PondMark]) {
 pub fn label(cell: Cell) -> Label {
   middle = Point { x: 14.0, y: 10.0 }
   Label { at: center(cell), shape: middle, text: middle }
+}
+
+// A pond's number is 14 units tall, and at most 20 wide.
+pub fn number_label(cell: Cell) -> Label {
+  number = Point { x: 10.0, y: 7.0 }
+  Label { at: center(cell), shape: number, text: number }
 }
 
 fn paint_wall(pen: Pen, cell: Cell) {
