@@ -11,13 +11,9 @@ It's inspired by the eel channels of the Gunditjmara people at Budj Bim, in Aust
 
 It's written in Stet, whose pages are experimental. This one has only been tried in Chromium.
 
-## Open question
-
-**Where should carried eels go if the first sound pond hasn't room for them all?** The ticket on carrying sends them all there, but no pond may hold more than 10, and that rule was kept. For now the rest go to the next sound pond, and so on in reading order. Any that fit nowhere die or are washed out in the pond that they were in. They could instead be lost as soon as the first pond is full, or be eaten or shared.
-
 ## How to play
 
-1. Pick a tool, and click or drag on the map. The arrow keys and Enter work too, Escape gives up a drag, and Ctrl+Z undoes.
+1. Pick a tool, and click or drag on the map. The arrow keys and Enter work too, Escape gives up a drag, and Ctrl+Z undoes. Pinch to look closer.
 2. Look at your plan in drought, low water, high water and flood.
 3. Let the years pass. Pick any season to see where eels were caught, stranded, swept past or lost from ponds.
 4. Meet every goal in every year to win. There are eight challenges, and your works carry on from one to the next. They're kept in the browser.
@@ -39,7 +35,7 @@ These were decided here.
 - An eel is *swept past* if it escapes without meeting a working basket, a flood took it over a basket, a dam or the flats, and it's thicker than the gaps of at least one basket in the plan. So a plan with no basket has none, and a small eel counts if a basket is fine enough to hold it. That's a mark on the map, and not a fifth count. The mark goes on the first such basket, or else the first dam, or else the first flat.
 - 150 eels enter in a year. If fewer than 30 large ones reach the sea, fewer enter in the next, down to half.
 - There are 40 work days, and removing something gives its days back.
-- A shallow channel replaces a deep one that it's dragged across, as a low dam replaces a taller one. Undo brings it back.
+- A lesser work replaces a greater one only where it could be built on the bare ground. So a shallow channel replaces a deep one except in the creek, and a low dam replaces a taller one except in the marsh. Undo brings it back. In those two places, remove the greater work instead.
 - "Remove everything" asks first, and removes nothing without a yes. The question opens on "Keep my works", which Escape chooses too. Undo brings back a plan that was removed.
 - The same works always get the same result.
 - The map stays where it is while it's pressed.
@@ -69,7 +65,7 @@ These are the owner's rules.
 
 - Ponds are dug one at a time, on marsh or flats for 3 days, or on a stony rise for 6. A pond shares its cell with no other work. It changes no water and no eel's journey.
 - A pond is *flooded* while its own cell is wet, *dry* while neither that nor any touching cell is, and otherwise *sound*.
-- As a season begins, in every challenge, people carry the eels of each dry or flooded pond to the first pond that's sound in the new season. It can be anywhere, and needn't touch a basket. This takes no work days. Eels that are left in a dry pond die, and those left in a flooded one are washed out.
+- As a season begins, in every challenge, people carry the eels of each dry or flooded pond to the first pond that's sound in the new season. It can be anywhere, and needn't touch a basket. This takes no work days. Carried eels that don't fit go on to the next sound pond, and those that fit nowhere are lost where they were. Eels that are left in a dry pond die, and those left in a flooded one are washed out.
 - A carried eel adds nothing to waste, gets no pin, and doesn't affect the advice. It's then like any other in its new pond, and isn't taken back just because its old pond recovers.
 - The map shows the ponds' new numbers from the season's start. A pond's description says how many eels were carried out of it in the period shown, unless that's 0.
 - People need 6 large eels a season. As each season ends, in every challenge, each basket's large catch goes into the sound ponds that touch it. People eat up to 6 of what's left, and the rest is shared with neighbors. Then they take what they still need from any ponds. Small eels are never stored or eaten.
@@ -78,13 +74,13 @@ These are the owner's rules.
 - "Food all year" and "The lean years" have a fourth goal, judged after the others in each year: people eat 6 in every season but the first year's summer.
 - Missing it names the year's first hungry season. The advice is the first that applies, from the run's start to that season's end. If eels died in ponds, dig beside water that lasts. If they were washed out, dig on higher ground. If they were shared, dig a pond beside a basket. Otherwise, catch more.
 - Too much waste gets the first of those if that year's pond deaths outnumber its stranded eels, and also its small catch.
+- A pond that touches no basket still gets its warning, though eels can be carried to it.
 - Meals are shown in those two challenges, or with a pond in the plan.
 
 These were decided here.
 
-- Carrying never fills a pond past 10. The rest go to the next sound pond, as the open question above says. Room is counted as the season begins, before its catch and its meals.
+- Room for carried eels is counted as the season begins, before its catch and its meals.
 - An eel that's carried out of the same pond twice in a period counts twice in its description.
-- A pond that touches no basket still gets its warning, though eels can be carried to it.
 - A pond's number is what it holds at the moment that's shown. A season that you pick is shown at its end, after the meals. While you plan, every pond holds 0.
 - Only the two challenges with the fourth goal mark a hungry season, since no other can miss it.
 - A pond leaves its cell's ground as it was. So eels still linger on one in the marsh, and can be stranded there, or swept past on one in the flats.
@@ -119,7 +115,7 @@ The names in brackets are files in site/src/rules. The rules below hold for any 
 - **The table and the verdict** (outcome, challenge, food). Each year's figures are the true count of its eels and meals, for the plan and the challenge that were run. You win exactly when every year meets every goal, with deaths in ponds counted as waste. Otherwise the verdict names the first year that missed a goal, and the first goal that it missed. For meals, it names that year's first hungry season.
 - **The map's numbers** (marks). A cell's caught and stranded numbers count just the eels that ended that way there, in the period shown, and they add up to that period's totals. No eel is marked as swept past if it would slip through every basket. Any other eel that a flood is found to have swept past is counted at that place and time. Finding those eels is only tested.
 - **Building** (site, plan). The days spent and the days left always add up to 40, and neither is negative. A change that its place allows is built exactly when there are days for it, and touches no other cell. One that's refused changes nothing. Ponds are allowed on just the marsh, flats and stony rises that have nothing built on them, and nothing can be built on a pond. Where other works are allowed, and what any work costs, is only tested.
-- **Removing everything** (site/src/app.stet). No control or key can use it unless the player has said yes to a question. What the question says, and that each use asks again, is only tested.
+- **Removing everything** (site/src/app.stet). No control or key can do what "Remove everything" does without asking a question and getting a yes. Which of the question's buttons and keys mean yes is only tested.
 - **Advice on dams** (advice). You're told that dams stopped the water exactly when the catch was short, the plan has a basket, and no water is running as that year ends. The seasons that it names are just those of that year in which none ran.
 - **Advice on other short catches** (advice). They're blamed on stranding or on the current exactly when a basket was working in autumn. Stranding gets the blame if that year's stranded lost catches would have made up the catch, and the current otherwise. Here a basket is working if it caught any eel that autumn, or if its tag shows at least 1% of the current and no flood is going over it. After an autumn in which an eel was caught, you're never given the advice for a basket that had no current, was dry or was under the flood. The dams are considered first.
 - **Advice on ponds** (advice). A hungry season gets the first of its four pieces of advice that applies by its end. Waste is blamed on ponds exactly when more eels died in them that year than were stranded, and more than were caught small.
@@ -147,6 +143,6 @@ Indexes, arithmetic and `require` lines are checked at run time wherever they ar
 
 ## The code
 
-In site/src, rules/ has the game with no page in it, state/ has the vars, picture/ paints the canvas, and views/ has the markup.
+In site/src, rules/ has the game with no page in it, state/ has the vars, picture/ paints the canvas, and views/ has the markup. test/ has scripts that drive the built page through Chromium's DevTools, for what a page test can't do or see.
 
-It uses Stet's look, icons, tabs, dialog, toasts, tooltips, shortcuts, data_table and undo. It leaves out extra/zoomable, where a drag and the arrow keys pan the picture, because here they build. On a phone the map scrolls sideways instead.
+It uses Stet's look, icons, tabs, dialog, toasts, tooltips, shortcuts, data_table and undo. It leaves out extra/zoomable, where a drag and the arrow keys pan the picture, because here they build. On a phone the map scrolls sideways instead, and a pinch is left to the browser, which zooms the whole page.

@@ -1,5 +1,7 @@
 # Reviews
 
+The bugs in both reviews of 2027-01-08 have been dealt with, and their questions settled. README.md has the rules as they stand.
+
 ## 2027-01-08, of 3998a5b
 
 This looked where the review below didn't, mostly at how the page meets the browser and the pointer. It found two small bugs, and neither changes a count or a win. The code is the same as in that review, so its bugs and questions are still open. Places are (column, row), counted from 0 at the top left.
