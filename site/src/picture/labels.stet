@@ -28,7 +28,9 @@ pub fn spread(labels: [Label], fixed: [Label] = []) -> List<Point> {
 
 // Whether the label can stay where it is, with these others already there.
 pub fn has_room(label: Label, others: [Label]) -> Bool {
-  not others.any(other => Zone { center: other.at, reach: room_between(label, other) }.has(label.at))
+  not others.any(
+    other => Zone { center: other.at, reach: room_between(label, other) }.has(label.at)
+  )
 }
 
 // Two labels are far enough apart if their centers differ by this much in either direction.
