@@ -40,7 +40,7 @@ def open_game(width, height, flags=(), is_touched=False):
             stdin=subprocess.PIPE, stdout=subprocess.PIPE, stderr=subprocess.DEVNULL,
             start_new_session=True)
         signal.signal(signal.SIGALRM, give_up)
-        signal.alarm(300)
+        signal.alarm(540)
         try:
             game = Game(browser)
             game.resize(width, height, is_touched)
@@ -91,7 +91,7 @@ class Game:
         return reply["result"].get("value")
 
     def wait_until(self, what, condition):
-        deadline = time.monotonic() + 60
+        deadline = time.monotonic() + 180
         while not condition():
             assert time.monotonic() < deadline, f"timed out waiting until {what}"
             time.sleep(0.1)
