@@ -5,6 +5,23 @@ import ./rules/samples
 
 with test_tabs
 
+test "the README's example wins the first challenge, by mouse or by keys" {
+  tab = open_game()
+  tab.type("Gap width", "4")
+  if each(true, false) {
+    player.click_cell(tab, 3, 3)
+  } else {
+    for key in ["right", "right", "enter"] { tab.press_in(css("canvas"), key) }
+  }
+
+  expect days_left(tab) == 36
+  run_to_end(tab)
+  expect tab.texts(css(".verdict h3, .verdict p")) == [
+    "A steady catch, and eels to come.",
+    "You caught 35 large eels, and 113 went free to breed.",
+  ]
+}
+
 test "a win is ticked off, and the works carry on to the next challenge" {
   tab = open_game()
   build_blockade(tab, 6)
