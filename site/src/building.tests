@@ -103,6 +103,54 @@ test "a refusal says why" {
   expect days_left(tab) == 0 and tab.has_text(css(".toast"), "There aren't enough work days")
 }
 
+test "a shallow channel replaces a deep one, as a step to undo and redo" {
+  tab = open_game()
+  tab.click("Channel")
+  tab.click("Deep")
+  click_cell(tab, 6, 6)
+  expect days_left(tab) == 36
+  tab.click("Shallow")
+  click_cell(tab, 6, 6)
+  expect days_left(tab) == 37 and inspected(tab).starts_with("Shallow channel.")
+  tab.press("ctrl+z")
+  expect days_left(tab) == 36
+  tab.press("ctrl+shift+z")
+  expect days_left(tab) == 37
+}
+
+test "a low dam replaces a taller one" {
+  tab = open_game()
+  tab.click("Dam")
+  tab.click("Taller")
+  click_cell(tab, 3, 5)
+  expect days_left(tab) == 37
+  tab.click("Low")
+  click_cell(tab, 3, 5)
+  expect days_left(tab) == 38 and inspected(tab).starts_with("Low dam.")
+}
+
+test "a lesser work is refused where it couldn't be built on the bare ground" {
+  tab = open_game()
+  tab.click("Channel")
+  for depth in ["Deep", "Shallow"] {
+    tab.click(depth)
+    click_cell(tab, 9, 3)
+  }
+
+  expect tab.is_visible("This is already as deep as that channel would be.")
+  expect days_left(tab) == 39
+  tab.click("Dam")
+  for height in ["Taller", "Low"] {
+    tab.click(height)
+    click_cell(tab, 9, 1)
+  }
+
+  expect tab.is_visible("This ground is already as high as that dam would be.")
+  expect days_left(tab) == 38 and inspected(tab).starts_with("Taller dam.")
+  point(tab, 9, 3)
+  expect inspected(tab).starts_with("Deep channel.")
+}
+
 test "a drag sets one basket, and Remove takes it out before its channel" {
   tab = open_game()
   tab.click("Channel")

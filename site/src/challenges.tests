@@ -76,6 +76,28 @@ test "each of a year's figures is in its own column, and waste adds small eels t
   expect tab.texts(css(".brief .sr-only")) == ["Met:", "Met:", "Missed:"]
 }
 
+test "when the years are sorted, the marks of missed goals go with their rows" {
+  tab = open_game()
+  player.load_works(tab, [(3, 3, :set_basket(3))])
+  tab.click("5. High and dry")
+  run_to_end(tab)
+  for _ in 0..2 { tab.click("Small caught") }
+
+  expect tab.texts(css("tbody tr > :first-child")) == ["3", "2", "1"]
+  expect tab.texts(css("tbody mark")) == ["14", "1", "10", "1", "5", "3"]
+}
+
+test "a basket that a drought leaves dry gets advice to dig deep" {
+  tab = open_game()
+  player.load_works(tab, [(0, 1, :cut(1)), (1, 1, :cut(1)), (0, 1, :set_basket(1))])
+  tab.click("4. The big wet")
+  run_to_end(tab)
+  expect tab.texts(css(".verdict h3, .verdict p")) == [
+    "Year 1 fell short, with 1 large eel caught.",
+    "In a drought only the river and deep channels run. Cut a deep channel across a bend, and set a basket in it.",
+  ]
+}
+
 test "a dam that stops the water in a drought is named as the reason for the loss" {
   tab = open_game()
   build_blockade(tab, 6)
@@ -150,6 +172,22 @@ test "two challenges with a fourth goal follow the sixth, and a hungry season lo
   expect tab.texts(css(".brief h2")) == ["The lean years"] and tab.count(css(".won")) == 2
   expect tab.texts(css(".timeline h3 span"))
     == ["Gentle", "Flood", "Dry", "Flood", "Drought", "Wet"]
+}
+
+test "the last challenge's win offers no next one, and its table of meals can't be sorted" {
+  set_time_limit(120s)
+  tab = open_game()
+  player.load_works(tab, samples.two_baskets([(4, 4)]))
+  tab.click("8. The lean years")
+  run_to_end(tab)
+  expect tab.texts(css(".verdict h3, .verdict p")) == [
+    "Food all year, and eels to come.",
+    "You caught 197 large eels, and 250 went free to breed.",
+    "These works lasted six years. Gunditjmara people have looked after theirs for more than 6,000.",
+  ]
+  expect not tab.is_visible("Next challenge")
+  expect tab.count(css(".food th")) == 6 and tab.count(css(".food th button")) == 0
+  expect tab.texts(css(".food tbody tr")).last() == "6 24 10 0 0 7"
 }
 
 test "choosing another challenge stops the years, and shows its own weather" {

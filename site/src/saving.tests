@@ -27,6 +27,40 @@ test "a save from before there were ponds still loads" {
   expect tab.texts(css(".brief h2")) == ["Built to last"]
 }
 
+// Opens the game on a save that's been written by hand, so it may have steps that a plan refuses.
+fn open_save(steps: [(Int, Int, Text)]) -> BrowserTab {
+  entries =
+    steps.map(((column, row, change)) => "\{\"cell\":{21 * row + column},\"change\":{change}}")
+  tab = open_game()
+  tab.store(:local, "plan", "\{\"steps\":[{entries.join(",")}]}")
+  tab.reload()
+  tab
+}
+
+fn describe(tab: BrowserTab, column: Int, row: Int) -> Text {
+  player.point(tab, column, row)
+  player.inspected(tab)
+}
+
+test "a saved step that its place refuses is left out, with no message" {
+  tab = open_save([(1, 4, `{"raise":2}`), (3, 5, `{"set_basket":4}`), (3, 3, `{"set_basket":4}`)])
+  expect days_left(tab) == 36 and tab.count(css(".toast")) == 0
+  expect describe(tab, 3, 3).starts_with("Shallow creek with a 4 cm basket.")
+}
+
+test "a save with a gap that no basket has gives an empty plan, with no message" {
+  new_game = open_game().screen()
+  tab = open_save([(3, 5, `{"raise":2}`), (3, 3, `{"set_basket":9}`)])
+  expect days_left(tab) == 40 and tab.screen() == new_game
+}
+
+test "a saved step that doesn't fit in the work days is left out, and a later one that does is built" {
+  channel: List<(Int, Int, Text)> = List.filled_by(9, i => (4 + i, 4, `{"cut":0}`))
+  tab = open_save(channel + [(6, 6, `"dig_pond"`), (3, 3, `{"set_basket":4}`)])
+  expect days_left(tab) == 0 and describe(tab, 6, 6).starts_with("Stony rise.")
+  expect describe(tab, 3, 3).starts_with("Shallow creek with a 4 cm basket.")
+}
+
 test "two tabs build on each other's work, and neither can undo the other's" {
   (first, second) = (open_game(), open_game())
   click_cell(first, 3, 3)

@@ -128,7 +128,7 @@ class Game:
         return (frame["x"] + (24 + 48 * column + 24 * (row % 2)) * scale,
                 frame["y"] + (27 + 42 * row) * scale)
 
-    def click_cell(self, column, row):
+    def click_cell(self, column, row, button="left"):
         x, y = self.place(column, row)
         for kind in ["mousePressed", "mouseReleased"]:
-            self.send("Input.dispatchMouseEvent", type=kind, x=x, y=y, button="left", clickCount=1)
+            self.send("Input.dispatchMouseEvent", type=kind, x=x, y=y, button=button, clickCount=1)
