@@ -61,7 +61,7 @@ test "the Pond tool, the meals and their table fit a phone" {
   set_time_limit(120s)
   tab = open_game()
   tab.resize(360, 800)
-  player.load_works(tab, samples.lower_cut + [(3, 3, :set_basket(5))])
+  player.load_works(tab, samples.two_baskets([]))
   tab.click("8. The lean years")
   tab.click("Pond")
   player.touch(tab, 3, 2)

@@ -126,7 +126,7 @@ test "a basket that has all the current isn't said to need more, when stranding 
 
 test "a pond that dries out loses a challenge by its waste" {
   tab = open_game()
-  player.load_works(tab, samples.lower_cut + samples.shallow_cut + [(6, 4, :dig_pond)])
+  player.load_works(tab, samples.drying_pond)
   tab.click("6. Built to last")
   run_to_end(tab)
   expect tab.texts(css(".verdict h3, .verdict p")) == [

@@ -1,6 +1,6 @@
 import test_tabs { BrowserTab, css }
 import ./player { load_works, open_game, run_to_end }
-import ./rules/samples { lower_cut, shallow_cut, short_cut }
+import ./rules/samples { lower_cut, shallow_cut, short_cut, two_baskets }
 
 with test_tabs
 
@@ -39,7 +39,7 @@ test "a short first summer doesn't stand out" {
 
 test "each year gives its eaten, shared, died, washed out and stored eels" {
   tab = open_game()
-  load_works(tab, lower_cut + [(3, 3, :set_basket(5)), (10, 6, :dig_pond)])
+  load_works(tab, two_baskets([(10, 6)]))
   tab.click("8. The lean years")
   run_to_end(tab)
 

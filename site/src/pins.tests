@@ -8,8 +8,7 @@ import ./rules/calendar { Period, Season }
 import ./rules/grid
 import ./rules/marks { Marks }
 import ./rules/outcome { Outcome }
-import ./rules/samples
-import ./rules/site { Change }
+import ./rules/samples { Works }
 
 with test_tabs
 
@@ -179,7 +178,7 @@ test "a pond shows what it holds, and pins beside it what it lost in the period 
     with Lettering = BlankLettering {} {
   set_time_limit(120s)
   tab = open_game()
-  player.load_works(tab, samples.lower_cut + samples.shallow_cut + [(6, 4, :dig_pond)])
+  player.load_works(tab, samples.drying_pond)
   tab.click("6. Built to last")
   expect read_pond(tab, 6, 4) == ["sound with 0"]
   run_to_end(tab)
@@ -199,7 +198,7 @@ test "a pond shows what it holds, and pins beside it what it lost in the period 
 test "eels that were washed out have a pin of their own" with Lettering = BlankLettering {} {
   set_time_limit(120s)
   tab = open_game()
-  player.load_works(tab, samples.lower_cut + [(3, 3, :set_basket(5)), (10, 6, :dig_pond)])
+  player.load_works(tab, samples.two_baskets([(10, 6)]))
   tab.click("8. The lean years")
   run_to_end(tab)
   tab.click("Summer, year 2")
@@ -311,7 +310,7 @@ test "a pond's pins touch it, and not the pond two rows below" with Lettering = 
 test "a pin with no room at its pond is joined to it by a line" with Lettering = BlankLettering {} {
   set_time_limit(120s)
   tab = open_game()
-  var works: List<(Int, Int, Change)> = [(10, 3, :set_basket(4)), (3, 5, :raise(3))]
+  var works: Works = [(10, 3, :set_basket(4)), (3, 5, :raise(3))]
   for row in 0..=2 {
     for column in (if row == 2 { 10 } else { 9 })..=12 { works.push((column, row, :dig_pond)) }
   }

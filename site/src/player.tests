@@ -2,8 +2,7 @@
 import json
 import test_tabs { BoundingBox, BrowserTab, TestColor, css, open_tab }
 import ./rules/blueprint
-import ./rules/samples
-import ./rules/site { Change }
+import ./rules/samples { Works }
 
 fn pixels_per_unit(tab: BrowserTab) -> F64 { tab.bounding_box(css("canvas")).width / 1032.0 }
 
@@ -198,7 +197,7 @@ pub fn build_spare_basket(tab: BrowserTab) {
 }
 
 // Gives the page a plan by way of its storage, which is quicker than building it.
-pub fn load_works(tab: BrowserTab, works: [(Int, Int, Change)]) {
+pub fn load_works(tab: BrowserTab, works: Works) {
   tab.store(:local, "plan", json.encode(blueprint.draw_up(samples.built(works))))
 }
 

@@ -93,7 +93,7 @@ test "with every route dammed, the eels crowd in the lake and are carried from y
 test "a pond loses its eels in the first frame of a dry season, and fills as a season ends" {
   set_time_limit(120s)
   tab = open_game()
-  player.load_works(tab, samples.lower_cut + samples.shallow_cut + [(6, 4, :dig_pond)])
+  player.load_works(tab, samples.drying_pond)
   tab.click("6. Built to last")
   tab.click("Let the years pass")
   tab.click("Summer, year 1")

@@ -1,20 +1,20 @@
 import ./challenge { Challenge, Goal }
 import ./plan { Plan }
-import ./samples { lower_cut, short_cut }
+import ./samples { Work, Works, lower_cut, short_cut }
 import ./site { Change, Crest, Gap }
 import ./wetland { Ground, Level }
 
-const dam: (Int, Int, Change) = (3, 5, :raise(2))
-const taller_dam: (Int, Int, Change) = (3, 5, :raise(3))
-const basket_past_marsh: (Int, Int, Change) = (16, 3, :set_basket(6))
+const dam: Work = (3, 5, :raise(2))
+const taller_dam: Work = (3, 5, :raise(3))
+const basket_past_marsh: Work = (16, 3, :set_basket(6))
 
-fn advise(challenge: Challenge, works: [(Int, Int, Change)]) -> Advice? {
+fn advise(challenge: Challenge, works: Works) -> Advice? {
   run = Outcome(samples.built(works), challenge)
   run.miss.map(miss => for_miss(run, miss))
 }
 
 // The year that was lost, counted from 1, the figure that lost it, and the words of the advice.
-fn verdict(challenge: Challenge, works: [(Int, Int, Change)]) -> (Int, Int, Text)? {
+fn verdict(challenge: Challenge, works: Works) -> (Int, Int, Text)? {
   run = Outcome(samples.built(works), challenge)
   miss = try run.miss
   (miss.year + 1, run.figure(miss), for_miss(run, miss).text())
@@ -31,9 +31,7 @@ test "the advice fits the mistake" {
   expect advise(:current, [(3, 3, :set_basket(4))]) == :draw_current
   expect advise(:current, [dam, (3, 3, :set_basket(4))]) == :let_go
   expect advise(:flood, [(3, 3, :set_basket(4))]) == :dig_deep
-  expect advise(:flood, [
-    (9, 7, :cut(0)), (10, 7, :cut(0)), (11, 7, :cut(0)), (10, 7, :set_basket(5)),
-  ]) == :fish_shallows
+  expect advise(:flood, lower_cut) == :fish_shallows
   expect advise(:marsh, [(3, 3, :set_basket(4))]) == :mend_shallows
 }
 
@@ -44,7 +42,7 @@ test "eels that are shut in by dams aren't blamed on the baskets" {
 }
 
 test "a short catch is blamed on the dams when the year ends with the way shut" {
-  works: List<(Int, Int, Change)> = [dam, (3, 3, :set_basket(6))]
+  works: Works = [dam, (3, 3, :set_basket(6))]
   expect verdict(:drought, works) == (2, 22, blames_dams("summer and spring"))
   expect verdict(:drought, works + short_cut) == (2, 22, blames_dams("summer and spring"))
   expect verdict(:flood, works + short_cut) == (1, 22, blames_dams("summer, autumn and spring"))
@@ -88,7 +86,7 @@ test "stranding isn't blamed if too few of the stranded eels were lost catches" 
 
 // The year is three short, and of its stranded eels two are 7 cm thick and one is 6 cm.
 test "any basket in the plan can make an eel a lost catch, even one that's out of the current" {
-  works: List<(Int, Int, Change)> = [taller_dam, (8, 3, :set_basket(6)), (17, 11, :cut(1))]
+  works: Works = [taller_dam, (8, 3, :set_basket(6)), (17, 11, :cut(1))]
   expect verdict(:generations, works + [(17, 11, :set_basket(6))])
     == (1, 17, Advice.draw_current.text())
   expect verdict(:generations, works + [(17, 11, :set_basket(5))])
@@ -99,13 +97,12 @@ test "eels that die in a pond stay caught, add to the year's waste, and can lose
   works = lower_cut + samples.shallow_cut
   expect verdict(:generations, works) is none
 
-  with_pond = works + [(6, 4, :dig_pond)]
-  run = Outcome(samples.built(with_pond), :generations)
+  run = Outcome(samples.built(samples.drying_pond), :generations)
   expect run.seasons[4..8].map(one => one.died()) == [5, 0, 0, 1] and run.is_met(:waste, 1)
   expect run.seasons[12..16].map(one => one.died()) == [0, 0, 0, 10]
   expect run.years[3].stranded == 2 and run.years[3].large_caught == 36
   expect run.years == Outcome(samples.built(works), :generations).years
-  expect verdict(:generations, with_pond) == (4, 12, Advice.dig_by_water.text())
+  expect verdict(:generations, samples.drying_pond) == (4, 12, Advice.dig_by_water.text())
 }
 
 test "waste is blamed on ponds only if their deaths outnumber both the stranded and the small" {
@@ -119,7 +116,7 @@ test "waste is blamed on ponds only if their deaths outnumber both the stranded 
 
 // The year that went hungry, counted from 1, its first hungry season, the eels eaten then, and the
 // advice.
-fn hunger(challenge: Challenge, works: [(Int, Int, Change)]) -> (Int, Season, Int, Advice)? {
+fn hunger(challenge: Challenge, works: Works) -> (Int, Season, Int, Advice)? {
   run = Outcome(samples.built(works), challenge)
   miss = try run.miss
   if miss.goal != :meals { return none }
@@ -134,13 +131,13 @@ test "hunger after eels were shared calls for a pond" {
 }
 
 test "hunger with nothing lost or shared calls for a larger catch, but not in the first summer" {
-  works: List<(Int, Int, Change)> = [dam, (3, 3, :set_basket(6)), (4, 4, :dig_pond)]
+  works: Works = [dam, (3, 3, :set_basket(6)), (4, 4, :dig_pond)]
   expect Outcome(samples.built(works), :food).seasons[0].eaten == 5
   expect hunger(:food, works) == (3, :summer, 3, :catch_more)
 }
 
 test "eels that are washed out are neither waste nor breeders, and call for higher ground" {
-  works = lower_cut + [(3, 3, :set_basket(5)), (10, 6, :dig_pond)]
+  works = samples.two_baskets([(10, 6)])
   run = Outcome(samples.built(works), :lean)
   expect run.seasons[5].washed_out() == 9 and run.food[0].shared > 0
   expect run.figure(Miss { year: 1, goal: :waste }) == 2
@@ -207,7 +204,7 @@ test "wherever dams stand, they're blamed for just the seasons with no way to th
 }
 
 // So little water takes this way round the lake's corner that the basket's tag shows 0%.
-fn backwater(gap: Gap) -> List<(Int, Int, Change)> {
+fn backwater(gap: Gap) -> Works {
   [(0, 0, :cut(0)), (0, 1, :cut(0)), (1, 1, :cut(0)), (1, 1, :set_basket(gap))]
 }
 

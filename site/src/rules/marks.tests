@@ -2,15 +2,11 @@ import ./calendar { Weather }
 import ./challenge { Challenge }
 import ./grid { cell_at }
 import ./migration
-import ./samples
+import ./samples { Works, short_cut }
 import ./site { Change, Crest, Gap, Site }
 import ./wetland
 
-fn marks(
-  works: [(Int, Int, Change)],
-  weather: Weather,
-  period: Period = calendar.year(0),
-) -> Marks {
+fn marks(works: Works, weather: Weather, period: Period = calendar.year(0)) -> Marks {
   world = World(samples.built(works), [weather])
   Marks(world, migration.journeys(world), period)
 }
@@ -28,7 +24,7 @@ test "when high water falls, eels are stranded in the marsh and nowhere else" {
 }
 
 test "only a flood sweeps eels past, over a deep basket, a dam or the flats" {
-  works: List<(Int, Int, Change)> = [(3, 5, :raise(2)), (3, 3, :cut(0)), (3, 3, :set_basket(4))]
+  works: Works = [(3, 5, :raise(2)), (3, 3, :cut(0)), (3, 3, :set_basket(4))]
   expect marks(works, :wet).swept.sum() == 0
   swept = marks(works, :flood).swept
   places = [cell_at(3, 3), cell_at(3, 5)]
@@ -53,16 +49,15 @@ test "a sweep is shown in the season of its flood, even if the eel gets to sea l
 }
 
 // The eels that were swept past in all of "The big wet", and those of them at (6, 5).
-fn swept_in_big_wet(works: [(Int, Int, Change)]) -> (Int, Int) {
+fn swept_in_big_wet(works: Works) -> (Int, Int) {
   world = World(samples.built(works), Challenge.flood.years())
   swept = Marks(world, migration.journeys(world), Period { start: 0, end: world.end() }).swept
   (swept.sum(), swept[cell_at(6, 5)])
 }
 
 test "only an eel that one of the plan's baskets could hold is swept past" {
-  short_cut: List<(Int, Int, Change)> = [(5, 5, :cut(0)), (6, 5, :cut(0)), (7, 5, :cut(0))]
   expect swept_in_big_wet([]) == (0, 0)
-  expect swept_in_big_wet(short_cut + [(6, 5, :set_basket(5))]) == (32, 17)
+  expect swept_in_big_wet(short_cut) == (32, 17)
   expect swept_in_big_wet(short_cut + [(6, 5, :set_basket(6)), (3, 3, :set_basket(4))]) == (36, 26)
 }
 

@@ -1,10 +1,10 @@
 import ./calendar { Weather }
 import ./grid { cell_at }
 import ./migration
-import ./samples { short_cut }
+import ./samples { Works, short_cut }
 import ./site { Change, Gap }
 
-fn run(works: [(Int, Int, Change)], years: [Weather] = [:gentle, :gentle, :dry]) -> List<Meals> {
+fn run(works: Works, years: [Weather] = [:gentle, :gentle, :dry]) -> List<Meals> {
   world = World(samples.built(works), years)
   by_season(world, migration.journeys(world))
 }
@@ -142,7 +142,7 @@ test "the meals and the ponds agree with a plain reading of the rules" (
   others: List<(Cell, Change)>,
   later_years: Years,
 ) {
-  var works: List<(Int, Int, Change)> = [(3, 3, :set_basket(gaps.0)), (4, 2, :set_basket(gaps.1))]
+  var works: Works = [(3, 3, :set_basket(gaps.0)), (4, 2, :set_basket(gaps.1))]
   if has_lower_cut { works.extend(samples.lower_cut) }
   for place in [places.0, places.1] + places.2 {
     works.push((pond_places[place].0, pond_places[place].1, :dig_pond))

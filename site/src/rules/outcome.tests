@@ -1,25 +1,12 @@
 import ./grid
 import ./wetland
-import ./samples
-import ./site { Bed, Change, Gap }
-
-type Works = List<(Int, Int, Change)>
+import ./samples { Works, lower_cut, shallow_cut, short_cut, two_baskets }
 
 const creek_basket: Works = [(3, 3, :set_basket(4))]
 const dam_and_basket: Works = [(3, 5, :raise(2)), (3, 3, :set_basket(6))]
 const marsh_drains: Works = [(7, 2, :cut(1)), (10, 2, :cut(1)), (11, 2, :cut(1)), (12, 2, :cut(1))]
 const marsh_dams: Works = [(6, 1, :raise(3)), (7, 1, :raise(3))]
-const lean_works: Works = samples.lower_cut + [(3, 3, :set_basket(5)), (4, 4, :dig_pond)]
-
-// A channel three cells long, with a basket in the middle.
-fn short_cut(column: Int, row: Int, bed: Bed, gap: Gap) -> Works {
-  [
-    (column - 1, row, :cut(bed)),
-    (column, row, :cut(bed)),
-    (column + 1, row, :cut(bed)),
-    (column, row, :set_basket(gap)),
-  ]
-}
+const lean_works: Works = two_baskets([(4, 4)])
 
 fn miss(challenge: Challenge, works: Works) -> Miss? {
   Outcome(samples.built(works), challenge).miss
@@ -34,13 +21,12 @@ test "no challenge is won by building nothing" {
 test "every challenge can be won" {
   expect miss(:basket, creek_basket) is none
   expect miss(:current, dam_and_basket) is none
-  expect miss(:drought, short_cut(6, 5, bed: 0, gap: 5)) is none
-  expect miss(:flood, short_cut(10, 7, bed: 0, gap: 5) + [(3, 3, :set_basket(5))]) is none
+  expect miss(:drought, short_cut) is none
+  expect miss(:flood, two_baskets([])) is none
   expect miss(:marsh, creek_basket + marsh_drains + marsh_dams) is none
-  expect miss(:generations, short_cut(10, 7, bed: 0, gap: 5) + short_cut(6, 5, bed: 1, gap: 5))
-    is none
-  expect miss(:food, samples.short_cut + [(6, 4, :dig_pond)]) is none
-  expect miss(:food, samples.short_cut + [(6, 4, :dig_pond), (7, 4, :dig_pond)]) is none
+  expect miss(:generations, lower_cut + shallow_cut) is none
+  expect miss(:food, short_cut + [(6, 4, :dig_pond)]) is none
+  expect miss(:food, short_cut + [(6, 4, :dig_pond), (7, 4, :dig_pond)]) is none
   expect miss(:lean, lean_works) is none
 }
 
@@ -52,15 +38,15 @@ test "a pond on a stony rise feeds people through the lean years" {
 }
 
 test "hunger loses only the challenges that ask for meals" {
-  run = Outcome(samples.built(samples.short_cut), :drought)
+  run = Outcome(samples.built(short_cut), :drought)
   expect run.food[0].hunger is not none and run.miss is none
-  expect miss(:food, samples.short_cut) == Miss { year: 0, goal: :meals }
+  expect miss(:food, short_cut) == Miss { year: 0, goal: :meals }
 }
 
 test "each challenge defeats the simple plan that it's meant to improve on" {
   expect miss(:current, creek_basket) == Miss { year: 0, goal: :harvest }
   expect miss(:drought, dam_and_basket) == Miss { year: 1, goal: :harvest }
-  expect miss(:flood, short_cut(6, 5, bed: 0, gap: 5)) == Miss { year: 1, goal: :harvest }
+  expect miss(:flood, short_cut) == Miss { year: 1, goal: :harvest }
   expect miss(:marsh, creek_basket) == Miss { year: 0, goal: :waste }
 }
 

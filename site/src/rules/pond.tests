@@ -3,7 +3,7 @@ import ./grid { cell_at }
 import ./marks { Marks }
 import ./migration
 import ./plan { Plan }
-import ./samples
+import ./samples { Works }
 import ./site { Change }
 import ./wetland { Level }
 import ./world { World }
@@ -21,7 +21,7 @@ test "a pond is flooded in the water, sound beside it, and dry away from it" {
 }
 
 test "a channel keeps a pond sound only while it has water, and another pond never does" {
-  works: List<(Int, Int, Change)> = [(6, 6, :dig_pond), (6, 5, :dig_pond)]
+  works: Works = [(6, 6, :dig_pond), (6, 5, :dig_pond)]
   expect conditions(samples.built(works), 6, 5) == [:dry, :dry, :dry, :dry]
   expect conditions(samples.built(works + [(5, 5, :cut(1))]), 6, 5)
     == [:dry, :sound, :sound, :sound]
