@@ -1,4 +1,4 @@
-import test_tabs { css, wait }
+import test_tabs { BrowserTab, css, wait }
 import ./player { looks_wet, open_game }
 import ./rules/samples
 
@@ -81,6 +81,21 @@ test "no run of clicks and keys breaks the page" {
   open_game().run_random_steps(60)
 }
 
+// Gives a cell's description in a window of each width. It mustn't lie over the map, or move the
+// controls.
+fn describe_in_windows(tab: BrowserTab, column: Int, row: Int, widths: [Int]) -> List<Text> {
+  widths.map(width => {
+    tab.hover(css("h1"))
+    tab.resize(width, 1000)
+    controls = tab.bounding_box(css(".map-bar"))
+    player.point(tab, column, row)
+    map = tab.bounding_box(css("canvas"))
+    expect not tab.bounding_boxes(css("figcaption > *")).any(words => words.overlaps(map))
+    expect tab.bounding_box(css(".map-bar")) == controls
+    player.inspected(tab)
+  })
+}
+
 test "in any window, the map's words stay off it, and the longest don't move the controls" {
   set_time_limit(120s)
   tab = open_game()
@@ -88,15 +103,8 @@ test "in any window, the map's words stay off it, and the longest don't move the
   tab.click("Remove")
   for is_building in [true, false] {
     if not is_building { player.run_to_end(tab) }
-    for width in [390, 720, 970, 1280, 1920] {
-      tab.hover(css("h1"))
-      tab.resize(width, 1000)
-      controls = tab.bounding_box(css(".map-bar"))
-      player.point(tab, 3, 3)
-      expect player.inspected(tab).starts_with("Deep channel with a 4 cm basket.")
-      map = tab.bounding_box(css("canvas"))
-      expect not tab.bounding_boxes(css("figcaption > *")).any(words => words.overlaps(map))
-      expect tab.bounding_box(css(".map-bar")) == controls
+    for words in describe_in_windows(tab, 3, 3, [390, 720, 970, 1280, 1920]) {
+      expect words.starts_with("Deep channel with a 4 cm basket.")
     }
   }
 }
@@ -115,13 +123,8 @@ test "in any window, a pond's longest descriptions don't move the controls" {
       tab.click("Since the start")
     }
 
-    for width in [390, 720, 970, 1280] {
-      tab.hover(css("h1"))
-      tab.resize(width, 1000)
-      controls = tab.bounding_box(css(".map-bar"))
-      player.point(tab, 3, 2)
-      expect player.inspected(tab).contains("Flooded, with 0 eels. It touches no basket! ")
-      expect tab.bounding_box(css(".map-bar")) == controls
+    for words in describe_in_windows(tab, 3, 2, [390, 720, 970, 1280]) {
+      expect words.contains("Flooded, with 0 eels. It touches no basket! ")
     }
   }
 }
@@ -136,13 +139,8 @@ test "in any window, the description of a pond that eels were carried through mo
   player.run_to_end(tab)
   tab.click("Winter, year 4")
   tab.click("Since the start")
-  for width in [320, 360, 390, 720, 970, 1280] {
-    tab.hover(css("h1"))
-    tab.resize(width, 1000)
-    controls = tab.bounding_box(css(".map-bar"))
-    player.point(tab, 2, 2)
-    expect player.inspected(tab)
+  for words in describe_in_windows(tab, 2, 2, [320, 360, 390, 720, 970, 1280]) {
+    expect words
       == "Grassy flat with a pond. Flooded, with 0 eels. It touches no basket! 5 carried out, 11 washed out, 1 swept past."
-    expect tab.bounding_box(css(".map-bar")) == controls
   }
 }

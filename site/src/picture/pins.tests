@@ -48,6 +48,50 @@ fn covers_number(top: Placed, under: Placed) -> Bool {
   false
 }
 
+// What a test has put on the map.
+data Scene { marks: Marks, ponds: List<PondMark> = [] }
+
+fn Scene.new() -> Scene {
+  nothing = List.filled(grid.cell_count, 0)
+  Scene { marks: Marks { caught: nothing, stranded: nothing, swept: nothing } }
+}
+
+fn Scene.mark(edit self, cell: grid.Cell, caught: Int = 0, stranded: Int = 0, swept: Int = 0) {
+  @marks.caught[cell] = caught
+  @marks.stranded[cell] = stranded
+  @marks.swept[cell] = swept
+}
+
+// The pond is full, so its number is as wide as can be. A plan has its ponds in reading order.
+fn Scene.dig(edit self, cell: grid.Cell, died: Int, washed_out: Int) {
+  @ponds.push(PondMark { cell, condition: :sound, eels: 10, died, washed_out })
+  @ponds.sort_by(one => one.cell)
+}
+
+fn Scene.pins(self) -> List<Placed> { lay_out(@marks, @ponds) }
+
+fn near(corner: grid.Cell, right: Int, down: Int) -> grid.Cell {
+  hex = grid.hex_of(corner)
+  grid.Hex { column: hex.column + right, row: hex.row + down }.nearest_cell()
+}
+
+// Every count has a pin, whose number is on the map, and no pin covers a pin's or a pond's number.
+fn expect_readable(scene: Scene) {
+  placed = scene.pins()
+  losses = scene.ponds.flat_map(one => [one.died, one.washed_out])
+  counts = scene.marks.caught + scene.marks.stranded + scene.marks.swept + losses
+  expect placed.size == counts.count(count => count > 0)
+  for i, one in placed {
+    reach = 5.0 * F64("{one.count}".size)
+    expect reach <= one.at.x <= geometry.width - reach and 7.0 <= one.at.y <= geometry.height - 7.0
+    for j, other in placed { expect i == j or not covers_number(other, one) }
+
+    for pond in scene.ponds {
+      expect not covers_number(one, Placed { ..one, count: pond.eels, at: center(pond.cell) })
+    }
+  }
+}
+
 type Offset = Int where 0 <= it <= 2
 type Eels = Int where 0 <= it <= 900
 type Crowd = List<(Offset, Offset, Eels, Eels, Eels)> where it.size <= 4
@@ -56,24 +100,15 @@ test "however pins crowd together, each number is on the map and can be read" (
   corner: grid.Cell,
   crowd: Crowd,
 ) {
-  nothing = List.filled(grid.cell_count, 0)
-  var marks = Marks { caught: nothing, stranded: nothing, swept: nothing }
-  hex = grid.hex_of(corner)
+  var scene = Scene()
   for (right, down, caught, stranded, swept) in crowd {
-    cell = grid.Hex { column: hex.column + right, row: hex.row + down }.nearest_cell()
-    marks.caught[cell] = caught
-    marks.stranded[cell] = stranded
-    marks.swept[cell] = swept
+    scene.mark(near(corner, right, down), caught: caught, stranded: stranded, swept: swept)
   }
 
-  placed = lay_out(marks, [])
-  expect placed.size == (marks.caught + marks.stranded + marks.swept).count(count => count > 0)
-  for i, one in placed {
-    reach = 5.0 * F64("{one.count}".size)
-    expect reach <= one.at.x <= geometry.width - reach and 7.0 <= one.at.y <= geometry.height - 7.0
-    for j, other in placed { expect i == j or not covers_number(other, one) }
+  expect_readable(scene)
 
-    // Even a crowd of the largest pins pushes none far from its cell.
+  // Even a crowd of the largest pins pushes none far from its cell.
+  for one in scene.pins() {
     expect (one.at - center(one.cell)).length() <= geometry.cell_width * F64(crowd.size)
   }
 }
@@ -87,33 +122,17 @@ test "however ponds crowd round a basket, their numbers and their pins can be re
   caught: Eels,
   crowd: Ponds,
 ) {
-  nothing = List.filled(grid.cell_count, 0)
-  var marks = Marks { caught: nothing, stranded: nothing, swept: nothing }
-  var dug = List<PondMark>()
-  hex = grid.hex_of(corner)
-  basket = grid.Hex { column: hex.column + 1, row: hex.row + 1 }.nearest_cell()
-  marks.caught[basket] = caught
+  var scene = Scene()
+  basket = near(corner, 1, 1)
+  scene.mark(basket, caught: caught)
   for (right, down, died, washed_out, stranded, swept) in crowd {
-    cell = grid.Hex { column: hex.column + right, row: hex.row + down }.nearest_cell()
-    if cell == basket or dug.any(one => one.cell == cell) { continue }
-    dug.push(PondMark { cell, condition: :sound, eels: 10, died, washed_out })
-    marks.stranded[cell] = stranded
-    marks.swept[cell] = swept
+    cell = near(corner, right, down)
+    if cell == basket or scene.ponds.any(one => one.cell == cell) { continue }
+    scene.dig(cell, died, washed_out)
+    scene.mark(cell, stranded: stranded, swept: swept)
   }
 
-  placed = lay_out(marks, dug)
-  counts =
-    marks.caught + marks.stranded + marks.swept + dug.flat_map(one => [one.died, one.washed_out])
-  expect placed.size == counts.count(count => count > 0)
-  for i, one in placed {
-    reach = 5.0 * F64("{one.count}".size)
-    expect reach <= one.at.x <= geometry.width - reach and 7.0 <= one.at.y <= geometry.height - 7.0
-    for j, other in placed { expect i == j or not covers_number(other, one) }
-
-    for pond in dug {
-      expect not covers_number(one, Placed { ..one, count: pond.eels, at: center(pond.cell) })
-    }
-  }
+  expect_readable(scene)
 }
 
 // A pond's wall reaches 25 units from its center.
@@ -141,8 +160,8 @@ fn crosses_number(way: [Point], number: Int, at: Point) -> Bool {
   way.any(point => (point.x - at.x).abs() <= reach and (point.y - at.y).abs() <= 7.0)
 }
 
-fn expect_plain_owners(marks: Marks, dug: [PondMark]) {
-  placed = lay_out(marks, dug)
+fn expect_plain_owners(scene: Scene) {
+  placed = scene.pins()
   for i, one in placed {
     if one.pin is not (:died | :washed_out) { continue }
     way = way_to(one)
@@ -155,7 +174,7 @@ fn expect_plain_owners(marks: Marks, dug: [PondMark]) {
       expect j < i or not way.any(point => covers(other, point))
     }
 
-    for pond in dug {
+    for pond in scene.ponds {
       expect not crosses_number(way, pond.eels, center(pond.cell))
       expect pond.cell == one.cell or not touches(one, pond.cell)
     }
@@ -168,19 +187,15 @@ test "however ponds crowd, a loss's pin is on no other pond, and nothing parts i
   corner: grid.Cell,
   crowd: List<(Spread, Spread, Losses, Losses, Eels)>,
 ) {
-  nothing = List.filled(grid.cell_count, 0)
-  var marks = Marks { caught: nothing, stranded: nothing, swept: nothing }
-  var dug = List<PondMark>()
-  var plan = Plan()
-  hex = grid.hex_of(corner)
+  var scene = Scene(), plan = Plan()
   for (right, down, died, washed_out, stranded) in crowd {
-    cell = grid.Hex { column: hex.column + right, row: hex.row + down }.nearest_cell()
+    cell = near(corner, right, down)
     plan.apply(cell, :dig_pond) catch _ { continue }
-    dug.push(PondMark { cell, condition: :sound, eels: 10, died, washed_out })
-    marks.stranded[cell] = stranded
+    scene.dig(cell, died, washed_out)
+    scene.mark(cell, stranded: stranded)
   }
 
-  expect_plain_owners(marks, dug.sorted_by(one => one.cell))
+  expect_plain_owners(scene)
 }
 
 test "twelve ponds packed into the marsh at the map's edge can each show both losses" {
@@ -188,15 +203,8 @@ test "twelve ponds packed into the marsh at the map's edge can each show both lo
     (7, 0), (8, 0), (9, 0), (10, 0), (11, 0), (6, 1), (7, 1), (8, 1), (9, 1), (10, 1), (11, 1),
     (10, 2),
   ]
-  nothing = List.filled(grid.cell_count, 0)
-  expect_plain_owners(
-    Marks { caught: nothing, stranded: nothing, swept: nothing },
-    places.map(((column, row)) => PondMark {
-      cell: grid.cell_at(column, row),
-      condition: :sound,
-      eels: 10,
-      died: 120,
-      washed_out: 120,
-    }),
-  )
+  var scene = Scene()
+  for (column, row) in places { scene.dig(grid.cell_at(column, row), 120, 120) }
+
+  expect_plain_owners(scene)
 }
