@@ -7,6 +7,12 @@ pub const margin = 12.0
 // `shape` and `text` say how far each reaches from the center, to the side and upward.
 pub data Label { at: Point, shape: Point, text: Point }
 
+// Just a pin's or a pond's number. It's 14 units tall, and each digit is at most 10 wide.
+pub fn number(value: Int, at: Point) -> Label {
+  reach = Point { x: 5.0 * F64("{value}".size), y: 7.0 }
+  Label { at, shape: reach, text: reach }
+}
+
 // A box that a label's center has to keep out of, because of another label.
 data Zone { center: Point, reach: Point }
 

@@ -66,7 +66,7 @@ pub fn paint_basket_tags(pen: Pen, plan: Plan, water: Water, level: Level) {
     Tag { cell, text_width: pen.measure_text(text).width, text }
   })
 
-  // A tag may have had to move away from its basket, so a string ties the two together.
+  // A tag may have had to move away from its basket, so a line ties the two together.
   places = place_tags(tags, plan.ponds())
   for i, at in places { brush.line(pen, [center(tags[i].cell), at], tag_ink, 1.5) }
 

@@ -1,51 +1,18 @@
 import ../rules/plan { Plan }
+import ./pin { covers, covers_number }
 
 test "on any cell, any stack of pins has its numbers on the map and clear of each other" {
-  stacks: List<List<Pin>> = [[:caught], [:swept], [:caught, :swept], [:caught, :stranded, :swept]]
+  stacks: List<List<Kind>> = [[:caught], [:swept], [:caught, :swept], [:caught, :stranded, :swept]]
   for cell in 0..grid.cell_count {
     for shown in stacks {
       for i in 0..shown.size {
         // A number is 14 units tall.
-        at = place(cell, shown, i)
+        at = place_in_stack(cell, shown, i)
         expect 7.0 <= at.y <= geometry.height - 7.0
-        expect i == 0 or at.y - place(cell, shown, i - 1).y == 28.0
+        expect i == 0 or at.y - place_in_stack(cell, shown, i - 1).y == 28.0
       }
     }
   }
-}
-
-// Goes by the shape that's painted. A line out from a point inside crosses an odd number of sides.
-fn covers(one: Placed, point: Point) -> Bool {
-  at = (point - one.at) * (1.0 / radius_for(one.count))
-  if one.pin == :caught { return at.length() < 1.0 }
-  corners = match one.pin {
-    :stranded => diamond
-    :died => square
-    :washed_out => drop
-    else => arrow
-  }
-
-  var is_inside = false
-  for i, (x, y) in corners {
-    (next_x, next_y) = corners[(i + 1) % corners.size]
-    if (y > at.y) != (next_y > at.y) and at.x < x + (at.y - y) * (next_x - x) / (next_y - y) {
-      is_inside = not is_inside
-    }
-  }
-
-  is_inside
-}
-
-// A number is 14 units tall, and each digit is at most 10 wide.
-fn covers_number(top: Placed, under: Placed) -> Bool {
-  reach = 5 * "{under.count}".size
-  for right in -reach..=reach {
-    for down in -7..=7 {
-      if covers(top, under.at + Point { x: F64(right), y: F64(down) }) { return true }
-    }
-  }
-
-  false
 }
 
 // What a test has put on the map.
@@ -68,7 +35,7 @@ fn Scene.dig(edit self, cell: grid.Cell, died: Int, washed_out: Int) {
   @ponds.sort_by(one => one.cell)
 }
 
-fn Scene.pins(self) -> List<Placed> { lay_out(@marks, @ponds) }
+fn Scene.pins(self) -> List<Pin> { lay_out(@marks, @ponds) }
 
 fn near(corner: grid.Cell, right: Int, down: Int) -> grid.Cell {
   hex = grid.hex_of(corner)
@@ -87,7 +54,7 @@ fn expect_readable(scene: Scene) {
     for j, other in placed { expect i == j or not covers_number(other, one) }
 
     for pond in scene.ponds {
-      expect not covers_number(one, Placed { ..one, count: pond.eels, at: center(pond.cell) })
+      expect not covers_number(one, Pin { ..one, count: pond.eels, at: center(pond.cell) })
     }
   }
 }
@@ -136,7 +103,7 @@ test "however ponds crowd round a basket, their numbers and their pins can be re
 }
 
 // A pond's wall reaches 25 units from its center.
-fn touches(one: Placed, pond: grid.Cell) -> Bool {
+fn touches(one: Pin, pond: grid.Cell) -> Bool {
   (one.at - center(pond)).length() < 25.0
     or List
       .filled_by(63, i => geometry.polar(0.1 * F64(i), 25.0))
@@ -144,7 +111,7 @@ fn touches(one: Placed, pond: grid.Cell) -> Bool {
 }
 
 // The straight way from the bed of a pin's pond up to the pin's edge. It's empty if they overlap.
-fn way_to(one: Placed) -> List<Point> {
+fn way_to(one: Pin) -> List<Point> {
   apart = one.at - center(one.cell)
   List
     .filled_by(
@@ -163,14 +130,14 @@ fn crosses_number(way: [Point], number: Int, at: Point) -> Bool {
 fn expect_plain_owners(scene: Scene) {
   placed = scene.pins()
   for i, one in placed {
-    if one.pin is not (:died | :washed_out) { continue }
+    if one.kind is not (:died | :washed_out) { continue }
     way = way_to(one)
     for j, other in placed {
       if i == j { continue }
       expect not covers_number(other, one) and not covers_number(one, other)
       expect not crosses_number(way, other.count, other.at)
 
-      // Only what's painted later can hide a string.
+      // Only what's painted later can hide a line.
       expect j < i or not way.any(point => covers(other, point))
     }
 

@@ -50,12 +50,6 @@ pub fn label(cell: Cell) -> Label {
   Label { at: center(cell), shape: middle, text: middle }
 }
 
-// A pond's number is 14 units tall, and at most 20 wide.
-pub fn number_label(cell: Cell) -> Label {
-  number = Point { x: 10.0, y: 7.0 }
-  Label { at: center(cell), shape: number, text: number }
-}
-
 fn paint_wall(pen: Pen, cell: Cell) {
   for i in 0..14 {
     brush.stone(pen, center(cell) + polar(F64(i) * tau / 14.0, radius + 1.0), 4.6, 66.0, cell + i)
