@@ -4,7 +4,7 @@ import widgets/tabs
 import widgets/toasts
 import widgets/tooltips
 import ./picture/brush { CanvasLettering, Lettering }
-import ./state/cursor
+import ./state/drag
 import ./state/playback
 import ./state/workshop
 import ./views/about { Masthead }
@@ -40,7 +40,7 @@ fn press_key(event: KeyEvent) {
   match shortcut {
     :undo => workshop.undo()
     :redo => workshop.redo()
-    :cancel => cursor.cancel()
+    :cancel => drag.cancel()
   }
 }
 

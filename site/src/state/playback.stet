@@ -6,7 +6,7 @@ import ../rules/outcome { Outcome }
 import ../rules/pond_marks { PondMark }
 import ../rules/tally { Tally }
 import ../rules/water { Water }
-import ./cursor
+import ./drag
 import ./progress
 import ./workshop
 
@@ -74,7 +74,7 @@ pub live shows_meals =
   progress.current.needs_meals or not (@run?.world.plan else workshop.built).ponds().is_empty()
 
 pub fn start() {
-  cursor.cancel()
+  drag.cancel()
   @run = Outcome(workshop.plan, progress.current)
   @ticks_seen = 0
   rewind()

@@ -1,6 +1,8 @@
 .map { margin: 0; min-width: 0; }
 
 canvas { display: block; width: 100%; aspect-ratio: 1032 / 558; border-radius: 0.75rem; }
+
+/* `can_draw_on` in state/drag.stet reads touch-action. Only pinch-zoom lets one finger draw. */
 .building canvas { cursor: crosshair; touch-action: pinch-zoom; }
 
 /* The cursor is painted on the canvas. This unseen point stands in for it, to be scrolled to. */
@@ -27,8 +29,10 @@ figcaption :global(.inspector) { margin: 0; font-size: 0.82rem; line-height: 1re
 @media (width < 44rem) {
   .viewport { overflow-x: auto; border-radius: 0.75rem; }
   .still .sheet { min-width: 44rem; }
-  .still canvas { touch-action: manipulation; }
   .still .swipe { display: block; margin-bottom: 0.3rem; font-size: 0.8rem; }
+
+  /* This is also how `can_draw_on` in state/drag.stet knows that a finger scrolls here. */
+  .still canvas { touch-action: manipulation; }
 
   /* The viewport would cut off a focus ring that lay outside the canvas. */
   canvas:focus-visible { outline-offset: -3px; }

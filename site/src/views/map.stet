@@ -11,6 +11,8 @@ import ../rules/calendar
 import ../rules/scouts
 import ../rules/wetland { Level }
 import ../state/cursor
+import ../state/drag
+import ../state/keys
 import ../state/playback
 import ../state/toolbox
 import ./inspector { Inspector }
@@ -99,14 +101,14 @@ pub view WetlandMap() {
           role="application"
           tabindex="0"
           aria-label="Wetland map. The arrow keys move, and Enter uses the tool."
-          on.pointerdown={cursor.press(event)}
-          on.pointermove={cursor.move(event)}
-          on.pointerup={cursor.release(event)}
-          on.pointercancel={cursor.interrupt(event)}
+          on.pointerdown={drag.press(event)}
+          on.pointermove={drag.move(event)}
+          on.pointerup={drag.release(event)}
+          on.pointercancel={drag.interrupt(event)}
           on.pointerleave={cursor.leave(event)}
-          on.keydown={if cursor.press_key(event) { reveal_cursor() }}
+          on.keydown={if keys.press(event) { reveal_cursor() }}
           on.mount={
-            cursor.guard_drags_from_zoom(element)
+            drag.guard_from_zoom(element)
             await animate(element)
           }
         ></canvas>
