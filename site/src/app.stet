@@ -69,7 +69,7 @@ view Stage() {
   <section class="stage" aria-label="The wetland">
     <WetlandMap/>
     <div class="map-bar">
-      if playback.pins is some(marks) {
+      if playback.marks is some(marks) {
         <PlaybackControls/>
         <Legend marks={marks} ponds={playback.ponds}/>
       } else {

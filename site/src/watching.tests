@@ -74,7 +74,7 @@ test "small eels in the catch aren't counted as large" {
   expect tab.texts(css(".timeline b")) == ["15", "36", "15", "9", "8", "18", "7", "5"]
 }
 
-test "with every route dammed, the eels crowd in the lake and are carried from year to year" {
+test "with every route dammed, the eels crowd in the lake and wait there from year to year" {
   tab = open_game()
   tab.click("Dam")
   click_cell(tab, 3, 3)

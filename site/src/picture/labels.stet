@@ -33,7 +33,7 @@ pub fn spread(labels: [Label], fixed: [Label] = []) -> List<Point> {
 }
 
 // Whether the label can stay where it is, with these others already there.
-pub fn has_room(label: Label, others: [Label]) -> Bool {
+pub fn is_clear_of(label: Label, others: [Label]) -> Bool {
   not others.any(
     other => Zone { center: other.at, reach: room_between(label, other) }.has(label.at)
   )

@@ -1,5 +1,5 @@
-// One pin on the seasonal map, which is a number on a shape. Each kind has its own shape, as well as
-// its own color.
+// One pin on the seasonal map, which is a number on a shape. Each kind has its own shape, as well
+// as its own color.
 import browser
 import ../rules/grid { Cell }
 import ./brush { Pen }
@@ -27,11 +27,11 @@ const drop: Corners = [
 
 // The legend has the same colors, in style.css.
 pub table Kind | color: Str | corners: [(F64, F64)] {
-  caught     | "#f2be5c" | circle
-  stranded   | "#ff8a70" | diamond
-  swept      | "#cfaaff" | arrow
-  died       | "#f4f0e6" | square
-  washed_out | "#8fd3ff" | drop
+  caught       | "#f2be5c"  | circle
+  stranded     | "#ff8a70"  | diamond
+  swept        | "#cfaaff"  | arrow
+  died         | "#f4f0e6"  | square
+  washed_out   | "#8fd3ff"  | drop
 }
 
 // It's about `count` eels in `cell`, but may have had to move away from there, to `at`.
@@ -43,7 +43,9 @@ fn Pin.radius(self) -> F64 { min(9.5 + 1.2 * F64(@count).sqrt(), 17.0) }
 fn Kind.reach(self) -> Point {
   if @corners.is_empty() { return Point { x: 1.0, y: 1.0 } }
   var reach = Point {}
-  for (x, y) in @corners { reach = Point { x: max(reach.x, x.abs()), y: max(reach.y, y.abs()) } }
+  for (x, y) in @corners {
+    reach = Point { x: max(reach.x, x.abs()), y: max(reach.y, y.abs()) }
+  }
 
   reach
 }

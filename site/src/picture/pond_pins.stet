@@ -14,8 +14,8 @@ import ./ponds
 const dot_distance = 16.0
 
 // A pin tries places in rings round its pond. The first is on the pond's wall, where the pin
-// plainly belongs to it. Each is a small step from the last, so that a pin stands off little further
-// than it has to.
+// plainly belongs to it. Each is a small step from the last, so that a pin stands off little
+// further than it has to.
 const first_ring = ponds.reach
 const ring_gap = 6.0
 const places_in_ring = 72
@@ -78,8 +78,8 @@ fn find_place(loss: Pin, all_ponds: [Cell], earlier: [Pin]) -> Point? {
     at = place_round(loss.cell, place)
     if labels.is_on_map(label, at)
         and other_ponds.all(other => (other - at).length() > clearance)
-        and labels.has_room(Label { ..label, at }, taken)
-        and line_labels(loss.cell, at).all(part => labels.has_room(part, numbers)) {
+        and labels.is_clear_of(Label { ..label, at }, taken)
+        and line_labels(loss.cell, at).all(part => labels.is_clear_of(part, numbers)) {
       return at
     }
   }

@@ -7,7 +7,7 @@ spec fn has_lost_eels(one: Pond) -> Bool {
 }
 
 // A sound pond that had room for more eels after the carrying.
-spec fn has_room(one: Pond) -> Bool {
+spec fn could_take_more(one: Pond) -> Bool {
   one.condition == :sound and one.leftover + one.carried_in < 10
 }
 
@@ -19,7 +19,7 @@ pub spec fn drops_none(ponds: [Pond]) -> Bool {
 // No eel dies or is washed out while a sound pond has room for it.
 pub spec fn saves_all_that_fit(ponds: [Pond]) -> Bool {
   every from in ponds {
-    every to in ponds { not (has_lost_eels(from) and has_room(to)) }
+    every to in ponds { not (has_lost_eels(from) and could_take_more(to)) }
   }
 }
 
@@ -28,7 +28,7 @@ pub spec fn saves_all_that_fit(ponds: [Pond]) -> Bool {
 pub spec fn goes_in_order(ponds: [Pond]) -> Bool {
   every i, one in ponds {
     every earlier in 0..i {
-      (one.carried_in == 0 or not has_room(ponds[earlier]))
+      (one.carried_in == 0 or not could_take_more(ponds[earlier]))
         and (one.carried_out == 0 or not has_lost_eels(ponds[earlier]))
     }
   }
@@ -65,9 +65,9 @@ fn carry_in(edit ponds: List<Pond>, eels: Int) -> Int {
   }
 
   claim 0 <= result <= eels and result == ponds.sum(one => Int(one.carried_in))
-  claim result == eels or every one in ponds { not has_room(one) }
+  claim result == eels or every one in ponds { not could_take_more(one) }
   claim every i, one in ponds {
-    one.carried_in == 0 or every earlier in 0..i { not has_room(ponds[earlier]) }
+    one.carried_in == 0 or every earlier in 0..i { not could_take_more(ponds[earlier]) }
   }
 
   var carried = 0

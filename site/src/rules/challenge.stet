@@ -44,7 +44,7 @@ pub fn Goal.figure(self, tally: Tally, food: Food) -> Int {
   match self {
     :harvest => tally.large_caught
     :breeders => tally.large_escaped
-    :waste => tally.wasted() + food.died
+    :waste => tally.small_caught + tally.stranded + food.died
     :meals => food.hunger?.eaten else meals.need
   }
 }

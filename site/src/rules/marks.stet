@@ -1,4 +1,4 @@
-// What the seasonal map shows: where eels were caught, stranded, or carried past the baskets.
+// What the seasonal map shows: where eels were caught, stranded, or swept past the baskets.
 import ./calendar { Period }
 import ./eel { Fate }
 import ./grid { Cell, cell_count }

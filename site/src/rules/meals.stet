@@ -166,7 +166,8 @@ spec fn differ_only_in_eels(before: [Pond], after: [Pond]) -> Bool {
   }
 }
 
-spec fn has_room(one: Pond, basket: Cell) -> Bool {
+// Whether this pond can store another of this basket's eels.
+spec fn can_store(one: Pond, basket: Cell) -> Bool {
   one.condition == :sound and grid.are_touching(basket, one.cell) and one.eels < 10
 }
 
@@ -191,14 +192,14 @@ fn store(edit ponds: List<Pond>, basket: Cell, eels: Int) -> Int {
   require eels >= 0
   claim differ_only_in_eels(old ponds, ponds)
   claim 0 <= result <= eels and held(ponds) + result == held(old ponds) + eels
-  claim result == 0 or every one in ponds { not has_room(one, basket) }
+  claim result == 0 or every one in ponds { not can_store(one, basket) }
 
   // A pond only gains if it has room, and once those before it have none.
   claim every i, one in ponds {
     one.eels == (old ponds)[i].eels
       or (one.eels > (old ponds)[i].eels
-        and has_room((old ponds)[i], basket)
-        and every earlier in 0..i { not has_room(ponds[earlier], basket) })
+        and can_store((old ponds)[i], basket)
+        and every earlier in 0..i { not can_store(ponds[earlier], basket) })
   }
 
   var left = eels

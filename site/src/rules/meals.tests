@@ -23,7 +23,7 @@ test "with no pond, people eat 6 of a season's catch and share the rest" {
   expect year.map(one => (one.eaten, one.shared)) == [(6, 1), (6, 10), (4, 0), (5, 0)]
 }
 
-test "a pond carries autumn's eels through winter and spring" {
+test "a pond keeps autumn's eels through winter and spring" {
   seasons = run(short_cut + [(6, 4, :dig_pond)])
   expect seasons[..4].map(one => one.in_ponds()) == [1, 10, 8, 7]
   expect totals(seasons) == (72, 22, 10)

@@ -38,7 +38,7 @@ test "a run's eels of every size divide between creek and river as the water doe
 
 test "each centimeter of gap lets a sixth of the eels go" {
   fine = Tally(blockade(2), calendar.year(0))
-  expect (fine.large_caught, fine.small_caught, fine.escaped(), fine.wasted()) == (75, 50, 25, 50)
+  expect (fine.large_caught, fine.small_caught, fine.escaped(), fine.stranded) == (75, 50, 25, 0)
   wide = Tally(blockade(6), calendar.year(0))
   expect (wide.large_caught, wide.large_escaped, wide.small_escaped) == (25, 50, 75)
 }

@@ -1,11 +1,12 @@
-// The count of what became of the eels in some period. Every figure on the page comes from here.
+// How many eels entered in some period, and how many were caught, escaped, stranded or left
+// swimming. marks.stet counts where that happened, and meals.stet what became of the catch.
 import ./calendar { Period }
 import ./eel { Fate }
 import ./journey { Journey }
 
-// `carried_over` were already swimming when the period began, and `swimming` still are at its end.
+// `already_swimming` had entered before the period began, and `swimming` go on after its end.
 pub data Tally {
-  carried_over: Int,
+  already_swimming: Int,
   entered: Int,
   large_caught: Int,
   small_caught: Int,
@@ -18,9 +19,6 @@ pub data Tally {
 pub fn Tally.caught(self) -> Int { @large_caught + @small_caught }
 
 pub fn Tally.escaped(self) -> Int { @large_escaped + @small_escaped }
-
-// These eels neither made a good meal nor got the chance to breed.
-pub fn Tally.wasted(self) -> Int { @small_caught + @stranded }
 
 pub fn ends_in(journey: Journey, period: Period, fate: Fate) -> Bool {
   journey.fate() == fate and period.start < journey.end() <= period.end
@@ -44,7 +42,7 @@ pub spec fn swims_on(journey: Journey, tick: Int) -> Bool {
 
 // What each figure means. It's written out from the eels' moves, without the helpers above.
 pub spec fn Tally.is_count_of(self, journeys: [Journey], period: Period) -> Bool {
-  @carried_over == journeys.count(one => swims_on(one, period.start))
+  @already_swimming == journeys.count(one => swims_on(one, period.start))
     and @entered == journeys.count(one => period.start <= one.entered < period.end)
     and @large_caught == journeys.count(one => one.girth >= 5 and meets(one, :caught, period))
     and @small_caught == journeys.count(one => one.girth < 5 and meets(one, :caught, period))
@@ -56,11 +54,11 @@ pub spec fn Tally.is_count_of(self, journeys: [Journey], period: Period) -> Bool
 
 pub fn Tally.new(journeys: [Journey], period: Period) -> Tally {
   claim result.is_count_of(journeys, period)
-  claim result.carried_over + result.entered
+  claim result.already_swimming + result.entered
     == result.caught() + result.escaped() + result.stranded + result.swimming
 
   Tally {
-    carried_over: journeys.count(one => one.fate_at(period.start) == :swimming),
+    already_swimming: journeys.count(one => one.fate_at(period.start) == :swimming),
     entered: journeys.count(one => period.start <= one.entered < period.end),
     large_caught: count_ended(journeys, period, :caught, is_large: true),
     small_caught: count_ended(journeys, period, :caught, is_large: false),
@@ -77,14 +75,14 @@ pub proof fn each_eel_is_counted_once(journeys: [Journey], so_far: Period) {
   require so_far.start == 0
 
   spec tally = Tally(journeys, so_far)
-  claim tally.carried_over == 0
+  claim tally.already_swimming == 0
   claim tally.entered == journeys.count(one => one.fate_at(so_far.end) is not none)
   claim tally.caught() == journeys.count(one => one.fate_at(so_far.end) == :caught)
   claim tally.escaped() == journeys.count(one => one.fate_at(so_far.end) == :escaped)
   claim tally.stranded == journeys.count(one => one.fate_at(so_far.end) == :stranded)
   claim tally.swimming == journeys.count(one => one.fate_at(so_far.end) == :swimming)
 
-  // No eel has entered before the first tick, so none is carried over.
+  // No eel has entered before the first tick, so none is swimming then.
   prove every one in journeys { not swims_on(one, so_far.start) }
 }
 
@@ -95,7 +93,7 @@ pub proof fn periods_add_up(journeys: [Journey], earlier: Period, later: Period,
   spec first = Tally(journeys, earlier)
   spec second = Tally(journeys, later)
   spec whole = Tally(journeys, both)
-  claim second.carried_over == first.swimming
+  claim second.already_swimming == first.swimming
   claim whole.entered == first.entered + second.entered
   claim whole.caught() == first.caught() + second.caught()
   claim whole.escaped() == first.escaped() + second.escaped()

@@ -54,10 +54,10 @@ pub live period = Period {
   end: @ticks_done,
 }
 
-pub live pins: Marks? = @run.map(run => Marks(run.world, run.journeys, @period))
+pub live marks: Marks? = @run.map(run => Marks(run.world, run.journeys, @period))
 pub live plan = @run?.world.plan else workshop.plan
 pub live level = @run?.world.level(@shown_tick) else workshop.level
-pub live waters = Water(@plan, @level)
+pub live water = Water(@plan, @level)
 
 // These go by the same tick as the water does, so no pond is seen to hold eels once it's dry.
 pub live ponds: List<PondMark> = if @run is some(run) {
@@ -65,7 +65,7 @@ pub live ponds: List<PondMark> = if @run is some(run) {
   is_over = @ticks_done == (last + 1) * season_ticks
   pond_marks.during(run.seasons, @period.start / season_ticks, last, is_over)
 } else {
-  pond_marks.planned(@plan, @waters)
+  pond_marks.planned(@plan, @water)
 }
 
 // This changes words above the map. So it doesn't follow a stroke's draft, or the map would move

@@ -20,10 +20,10 @@ fn name(site: Site) -> Text {
 }
 
 fn conditions(cell: Cell) -> Text {
-  if not playback.waters.is_wet(cell) { return "Dry." }
+  if not playback.water.is_wet(cell) { return "Dry." }
   if playback.plan.at(cell).ground == :sea { return "Eels that get here go free." }
-  if playback.waters.outflow(cell) == 0 { return "Still water." }
-  "Carries {playback.waters.percent(cell)}% of the current."
+  if playback.water.outflow(cell) == 0 { return "Still water." }
+  "Carries {playback.water.percent(cell)}% of the current."
 }
 
 fn price(cell: Cell) -> Text {
@@ -37,7 +37,7 @@ fn pond_details(pond: PondMark) -> Text {
   is_fed = grid.neighbors(pond.cell).any(other => playback.plan.at(other).basket is not none)
   warning = if is_fed { "" } else { " It touches no basket!" }
   state = "{pond.condition.label}, with {Int(pond.eels).with_noun("eel", "eels")}.{warning}"
-  marks = playback.pins else return "{state} {price(pond.cell)}"
+  marks = playback.marks else return "{state} {price(pond.cell)}"
   counts = [
     (pond.carried_out, "carried out"),
     (pond.died, "died"),
@@ -51,7 +51,7 @@ fn pond_details(pond: PondMark) -> Text {
 
 fn details(cell: Cell) -> Text {
   if playback.ponds.first_where(one => one.cell == cell) is some(pond) { return pond_details(pond) }
-  marks = playback.pins else return "{conditions(cell)} {price(cell)}"
+  marks = playback.marks else return "{conditions(cell)} {price(cell)}"
   "{marks.caught[cell]} caught, {marks.stranded[cell]} stranded, {marks.swept[cell]} swept past."
 }
 
@@ -60,7 +60,7 @@ pub view Inspector() {
     if cursor.cell is some(cell) {
       <b>"{name(playback.plan.at(cell))}. "</b>
       {details(cell)}
-    } else if playback.is_building and not playback.waters.reaches_sea() {
+    } else if playback.is_building and not playback.water.reaches_sea() {
       "No water gets to the sea at this level, so eels will wait."
     } else if playback.is_building {
       "Bigger arrows mean a stronger current, and more eels."

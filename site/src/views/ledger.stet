@@ -26,7 +26,9 @@ pub view Ledger(run: Outcome) {
     </div>
     <h3>
       "{@count.entered.with_noun("eel", "eels")} entered"
-      if @count.carried_over > 0 { <small>" + {@count.carried_over} from last season"</small> }
+      if @count.already_swimming > 0 {
+        <small>" + {@count.already_swimming} from last season"</small>
+      }
     </h3>
     <div class="bar" aria-hidden="true">
       <i class="caught" style.flex-grow={@count.caught()}></i>

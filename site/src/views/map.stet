@@ -62,12 +62,12 @@ fn current_backdrop(edit painted: Map<Level, Backdrop>) -> Backdrop {
 fn paint_run(pen: Pen) {
   if playback.run is some(run) { eels.paint(pen, run.journeys, playback.time) }
   if cursor.cell is some(cell) { overlay.paint_cursor(pen, cell) }
-  if playback.pins is some(marks) { pins.paint(pen, marks, playback.ponds) }
+  if playback.marks is some(marks) { pins.paint(pen, marks, playback.ponds) }
 }
 
 fn paint_building(pen: Pen, seconds: F64) {
   eels.paint_scouts(pen, @preview, seconds)
-  overlay.paint_basket_tags(pen, playback.plan, playback.waters, playback.level)
+  overlay.paint_basket_tags(pen, playback.plan, playback.water, playback.level)
   if cursor.cell is some(cell) {
     overlay.paint_cursor(pen, cell, is_dim: playback.plan.price(cell, toolbox.change) is none)
   }
