@@ -1,4 +1,8 @@
 // Time passes in ticks, counted from 0. An eel can swim one cell in a tick.
+//
+// A season of a run can be given as a year and a Season, as its index among all the run's seasons,
+// or as the Period of its ticks. Code goes from one to another by the functions here. Claims and
+// the tests' models write the sums out for themselves, so that they check those functions too.
 import ./wetland { Level }
 
 pub const season_ticks = 48
@@ -61,4 +65,23 @@ pub fn season(year_index: Int, which: Season) -> Period {
 // How many seasons of the run come before this one.
 pub fn season_index(year_index: Int, which: Season) -> Int { 4 * year_index + Int(which) }
 
-pub fn season_at(tick: Int) -> Season { Season.all[tick / season_ticks % 4] }
+pub fn season_count(years: Int) -> Int { 4 * years }
+
+pub fn season_by_index(index: Int) -> Period {
+  Period { start: index * season_ticks, end: (index + 1) * season_ticks }
+}
+
+// This is also how many years are over by then.
+pub fn year_at(tick: Int) -> Int { tick / year_ticks }
+
+pub fn season_at(tick: Int) -> Season { Season.all[season_index_at(tick) % 4] }
+
+pub fn season_index_at(tick: Int) -> Int { tick / season_ticks }
+
+// All three ways of giving a tick's season give the one that it's in.
+pub proof fn ways_agree(tick: Int) {
+  require 0 <= tick <= Int.max_value() - season_ticks  // Its season has to end at an Int.
+  claim is_in_season(tick, year_at(tick), season_at(tick))
+  claim season_index_at(tick) == season_index(year_at(tick), season_at(tick))
+  claim season_by_index(season_index_at(tick)) == season(year_at(tick), season_at(tick))
+}

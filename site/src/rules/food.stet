@@ -39,14 +39,18 @@ pub spec fn Food.is_sum_of(self, seasons: [Meals], year: Int) -> Bool {
 pub fn Food.new(seasons: [Meals], year: Int) -> Food {
   claim result.is_sum_of(seasons, year)
 
-  own = seasons[4 * year..4 * year + 4]
+  (first, last) = (calendar.season_index(year, :summer), calendar.season_index(year, :spring))
+  own = seasons[first..last + 1]
   hungry = Season.all.first_where(season => is_hungry(seasons, year, season))
   Food {
     eaten: own.sum(one => one.eaten),
     shared: own.sum(one => one.shared),
     died: own.sum(one => one.died()),
     washed_out: own.sum(one => one.washed_out()),
-    in_ponds: own[3].in_ponds(),
-    hunger: hungry.map(season => Hunger { season, eaten: own[Int(season)].eaten }),
+    in_ponds: seasons[last].in_ponds(),
+    hunger: hungry.map(season => Hunger {
+      season,
+      eaten: seasons[calendar.season_index(year, season)].eaten,
+    }),
   }
 }

@@ -78,7 +78,7 @@ pub fn by_season(world: World, journeys: [Journey]) -> List<Meals> {
 
   var seasons = List<Meals>()
   var ponds = world.plan.ponds().map(cell => Pond(cell, world.water(0), 0))
-  for index in 0..4 * world.years.size {
+  for index in 0..calendar.season_count(world.years.size) {
     invariant seasons.size == index
     invariant every past in 0..index { is_balanced(seasons, past, journeys) }
     invariant every past in 0..index { follows_on(seasons, past, world) }
@@ -91,7 +91,7 @@ pub fn by_season(world: World, journeys: [Journey]) -> List<Meals> {
       ponds == seasons[index - 1].ponds
     }
 
-    period = Period { start: index * season_ticks, end: (index + 1) * season_ticks }
+    period = calendar.season_by_index(index)
     meals = pass_season(ponds, world.water(period.start), large_catch(journeys, period))
     ponds = meals.ponds
     seasons.push(meals)

@@ -29,7 +29,7 @@ pub fn World.level(self, tick: Int) -> Level {
     }
   }
 
-  @years[tick / year_ticks].level(calendar.season_at(tick))
+  @years[calendar.year_at(tick)].level(calendar.season_at(tick))
 }
 
 pub fn World.water(self, tick: Int) -> read Water {

@@ -1,5 +1,5 @@
 // Plays the years. They're all worked out at the start, so the player can go to any season.
-import ../rules/calendar { Period, season_ticks, year_ticks }
+import ../rules/calendar { Period }
 import ../rules/challenge { Challenge, Goal }
 import ../rules/marks { Marks }
 import ../rules/outcome { Outcome }
@@ -36,7 +36,7 @@ live ticks_done = @time.floor().to_int_clamped(0, @end)
 pub live has_seen_all = @run is not none and @ticks_seen == @end
 
 pub live years_seen: List<Tally> = if @run is some(run) {
-  run.years[..@ticks_seen / year_ticks]
+  run.years[..calendar.year_at(@ticks_seen)]
 } else {
   []
 }
@@ -48,9 +48,11 @@ pub fn has_missed(goal: Goal, year: Int) -> Bool {
 
 // Between two seasons, the page still shows the one that has just ended.
 pub live shown_tick = max(@time.ceil().to_int_clamped(0, @end) - 1, 0)
+live shown_index = calendar.season_index_at(@shown_tick)
+live shown_season = calendar.season_by_index(@shown_index)
 
 pub live period = Period {
-  start: if @shows_all_years { 0 } else { @shown_tick - @shown_tick % season_ticks },
+  start: if @shows_all_years { 0 } else { @shown_season.start },
   end: @ticks_done,
 }
 
@@ -61,9 +63,8 @@ pub live water = Water(@plan, @level)
 
 // These go by the same tick as the water does, so no pond is seen to hold eels once it's dry.
 pub live ponds: List<PondMark> = if @run is some(run) {
-  last = @shown_tick / season_ticks
-  is_over = @ticks_done == (last + 1) * season_ticks
-  pond_marks.during(run.seasons, @period.start / season_ticks, last, is_over)
+  first = calendar.season_index_at(@period.start)
+  pond_marks.during(run.seasons, first, @shown_index, is_over: @ticks_done == @shown_season.end)
 } else {
   pond_marks.planned(@plan, @water)
 }

@@ -76,7 +76,8 @@ fn paint_building(pen: Pen, seconds: F64) {
 live caption = if playback.is_building {
   "Your plan · {playback.level.label}"
 } else {
-  date = "{calendar.season_at(playback.shown_tick).label}, year {playback.shown_tick / calendar.year_ticks + 1}"
+  tick = playback.shown_tick
+  date = "{calendar.season_at(tick).label}, year {calendar.year_at(tick) + 1}"
   if playback.shows_all_years {
     "All seasons up to {date.lower_ascii()}"
   } else {
