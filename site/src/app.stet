@@ -54,7 +54,7 @@ view Page() {
         <Sidebar/>
         <Timeline/>
         if playback.years_seen.size > 0 and playback.run is some(run) {
-          <Report/>
+          <Report years={playback.years_seen}/>
           if playback.shows_meals { <FoodReport years={run.food[..playback.years_seen.size]}/> }
         }
       </tabs.Panel>

@@ -1,10 +1,10 @@
-// A table of the years that have passed.
+// A table of what became of each year's eels.
 import fields
 import extra/data_table { column }
 import ../rules/challenge { Goal }
 import ../rules/migration
 import ../rules/tally { Tally }
-import ../state/playback
+import ./year_table { YearRow, YearTable }
 
 pub data Row {
   year: Int,
@@ -43,20 +43,22 @@ fn row(index: Int, tally: Tally) -> Row {
   }
 }
 
-fn is_missed(record: Row, field: Str) -> Bool {
-  goal = match field {
-    "large_caught" => Goal.harvest
-    "large_escaped" => Goal.breeders
-    "small_caught" if record.small_caught > 0 => Goal.waste
-    "stranded" if record.stranded > 0 => Goal.waste
-    else => return false
-  }
+pub Row is YearRow {
+  fn year_number(self) -> Int { @year }
 
-  playback.has_missed(goal, record.year - 1)
+  fn goal_of(self, field: Str) -> Goal? {
+    match field {
+      "large_caught" => Goal.harvest
+      "large_escaped" => Goal.breeders
+      "small_caught" if @small_caught > 0 => Goal.waste
+      "stranded" if @stranded > 0 => Goal.waste
+      else => none
+    }
+  }
 }
 
-pub view Report() {
-  live rows = List.filled_by(playback.years_seen.size, i => row(i, playback.years_seen[i]))
+pub view Report(years: [Tally]) {
+  live rows = List.filled_by(years.size, i => row(i, years[i]))
   live columns = [
     column("year", "Year"),
     column("entered", "Entered"),
@@ -67,21 +69,8 @@ pub view Report() {
     column("stranded", "Stranded"),
     column("swimming", "Swimming"),
   ]
-  live table = data_table.table(@rows, one => "{one.year}", @columns)
 
-  <section class="report">
-    <h2>"Year by year"</h2>
-    <data_table.Table table={@table} label="Year by year" cards={false} class="pin-first">
-      view cell(record, field) {
-        if is_missed(record, field) {
-          <mark title="This missed the goal">{@table.cell_text(record, field)}</mark>
-        } else {
-          {@table.cell_text(record, field)}
-        }
-      }
-    </data_table.Table>
-    <p class="muted">
-      "Eels that are still swimming when a year ends are carried into the next. If fewer than {migration.breeders_needed} large eels reach the sea, fewer eels enter the year after."
-    </p>
-  </section>
+  <YearTable heading="Year by year" rows={@rows} columns={@columns}>
+    "Eels that are still swimming when a year ends are carried into the next. If fewer than {migration.breeders_needed} large eels reach the sea, fewer eels enter the year after."
+  </YearTable>
 }
