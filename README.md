@@ -106,7 +106,7 @@ A loss gets advice on the first goal that was missed.
 ### What the page shows
 
 - An eel is *swept past* if it escapes without meeting a working basket, a flood took it over a basket, a dam or the flats, and it's thicker than the gaps of at least one basket in the plan. So a plan with no basket has none, and a small eel counts if a basket is fine enough to hold it. That's a mark on the map, and not a fifth count. The mark goes on the first such basket, or else the first dam, or else the first flat.
-- A pin or a basket's tag moves aside if it would cover another's text, or a pond's number. So a stranded or swept pin may stand beside a pond other than the one where that happened.
+- A pin or a basket's tag moves aside if it would cover another's text, or a pond's number. So a pin for stranded or swept eels may end up beside another pond.
 - A pin for eels that died or were washed out touches no pond but its own. If it has to stand off from that one, a line of its color ties it to a dot in the pond's bed.
 - A pond's number is what it holds at the moment that's shown, so carried eels show from their season's start. A season that you pick is shown at its end, after the meals. While you plan, every pond holds 0.
 - A pond's description says how many eels were carried out of it in the period shown, unless that's 0. An eel that's carried out of it twice counts twice. It also warns if the pond touches no basket, though eels can be carried to such a pond.
@@ -116,6 +116,7 @@ A loss gets advice on the first goal that was missed.
 ### Mouse, keys and touch
 
 - The map stays where it is while it's pressed. It scrolls to follow the arrow keys.
+- A right click builds nothing.
 - A drag belongs to the pointer that began it. Other presses, Enter and Space are ignored until it ends.
 - One finger draws, except on a phone, where it scrolls. Two fingers that are put down together and spread zoom the page and change nothing, at any width and with any tool.
 - A pinch is told from a drag by whether the first finger has begun to slide when the second lands. The browser decides that, at about 15 pixels in the Chromium that was tried. If it has, it's a drag: the second finger is ignored, nothing zooms, and Undo takes back what was built. If it hasn't, and they then move with both down, it's a pinch and builds nothing. So a brush of a second finger, or a resting thumb, may stop a drag from starting.
@@ -176,11 +177,15 @@ Stet's prover checks the statements below for any plan and any weather. The name
 - They play the page, with drags, keys, touch, undo and saving, and check that it shows the run of the chosen challenge. They read the tables, the verdict, the canvas's colors, and each pin's number, kind and place. They take a number as it's handed to the canvas, and check that one leaves ink, but don't make out its digits from the pixels.
 - They check that pins and tags keep clear of each other, in random crowds of up to four cells' pins, four ponds round a basket, or ten baskets. They check that a pond's pins touch no other pond, and that their lines aren't hidden and cross no number, in random clusters of ponds, and with twelve packed together.
 - Two scripts check that the map comes back after a graphics restart. They kill Chromium's GPU process, which draws in software there, and compare pictures.
-- A script checks that a pinch zooms and builds nothing, and that a drag never zooms. It sends Chromium emulated touches, and no real touch screen has been tried.
+- A script checks that a pinch zooms and builds nothing, and that a drag never zooms. It sends Chromium emulated touches, and no real touch screen has been tried. Another script checks a right click.
 
 ## The code
 
 In site/src, rules/ has the game with no page in it, state/ has the vars, picture/ paints the canvas, and views/ has the markup. The .tests files at the top of site/src play the page. test/ has scripts that drive the built page through Chromium's DevTools, for what a page test can't do or see.
+
+The tests share their plans in rules/samples.tests, a player's steps in player.tests, and their way of reading the map's text in lettering.tests. Spec functions and the tests' plain models, such as `plain_seasons`, `plain_sweeps` and `covers`, repeat the code on purpose. Keep them apart from it, so that one slip can't change both.
+
+These commands check it.
 
     stet test           # some tests need Chromium
     stet test --scripts # those in test/ need Python 3 too
